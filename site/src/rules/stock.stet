@@ -1,0 +1,92 @@
+// All the eels that have ever entered the wetland. Other modules can only move an eel from one fate
+// to another through these methods, so none is lost or counted twice, whatever they do.
+import ./eel { Eel }
+import ./places { RouteId }
+import ./trap { Trap, Weave }
+
+// `at_camp` counts the eels that have been lifted out of the baskets and carried home.
+pub type Stock {
+  pub readonly entered: Int = 0,
+  pub readonly swimming: List<Eel> = [],
+  pub readonly traps: Map<RouteId, Trap> = Map(),
+  pub readonly at_camp: Int = 0,
+  pub readonly gone_to_sea: Int = 0,
+}
+  // Every eel that enters is swimming, caught or gone to sea.
+  claim @entered
+    == @swimming.size + @traps.values().sum(trap => trap.held.size) + @at_camp + @gone_to_sea
+  claim @at_camp >= 0 and @gone_to_sea >= 0
+
+pub fn Stock.new() -> Stock { Stock {} }
+
+pub data Census { entered: Int, swimming: Int, caught: Int, gone_to_sea: Int }
+
+// The four numbers that the page shows.
+pub fn Stock.census(self) -> Census {
+  claim result.entered == result.swimming + result.caught + result.gone_to_sea
+
+  caught = @traps.values().sum(trap => trap.held.size) + @at_camp
+  Census { entered: @entered, swimming: @swimming.size, caught, gone_to_sea: @gone_to_sea }
+}
+
+pub fn Stock.admit(edit self, eel: Eel) {
+  claim @entered == old @entered + 1 and @swimming.size == old @swimming.size + 1
+
+  @swimming.push(eel)
+  @entered += 1
+}
+
+// Lets the caller move or feed each swimming eel, but not add or remove one.
+pub fn Stock.tend(edit self, change: fn(Int, edit Eel)) {
+  for index in 0..@swimming.size { change(index, edit @swimming[index]) }
+}
+
+// Here and in `meet_trap`, the last eel takes the index of the one that leaves.
+pub fn Stock.go_to_sea(edit self, index: Size) {
+  require index < @swimming.size
+  claim @gone_to_sea == old @gone_to_sea + 1 and @entered == old @entered
+
+  _ = @swimming.swap_remove(index)
+  @gone_to_sea += 1
+}
+
+// Returns true if there's a trap on the route, and it holds the eel.
+pub fn Stock.meet_trap(edit self, index: Size, route: RouteId) -> Bool {
+  require index < @swimming.size
+  claim @swimming.size == old @swimming.size - (if result { 1 } else { 0 })
+  claim @gone_to_sea == old @gone_to_sea and @entered == old @entered
+
+  if edit @traps.get(route) is some(trap) and trap.catch_eel(@swimming[index]) {
+    _ = @swimming.swap_remove(index)
+    return true
+  }
+
+  false
+}
+
+// Sets a new trap, or changes the weave of the one that's there.
+pub fn Stock.set_trap(edit self, route: RouteId, weave: Weave) {
+  claim @traps.get(route)?.weave == weave
+
+  var trap = @traps.swap_remove(route) else Trap(weave)
+  @swimming.append(trap.reweave(weave))
+  @traps[route] = trap
+}
+
+// The eels that were in it swim on.
+pub fn Stock.remove_trap(edit self, route: RouteId) {
+  claim not @traps.has(route) and @at_camp == old @at_camp
+
+  trap = @traps.swap_remove(route) else return
+  @swimming.extend(trap.held)
+}
+
+// Empties a basket, and returns the eels that are carried to the camp.
+pub fn Stock.lift_trap(edit self, route: RouteId) -> List<Eel> {
+  claim @at_camp == old @at_camp + result.size and @swimming.size == old @swimming.size
+
+  trap = @traps.swap_remove(route) else return []
+  @traps[route] = Trap(trap.weave)
+  @at_camp += trap.held.size
+  trap.held
+}
