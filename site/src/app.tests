@@ -1,0 +1,71 @@
+// These tests open the page in a tab that has a GPU, and look at the picture.
+import shading { Vec2, vec2 }
+import test_tabs { BrowserTab, TestColor, css, open_blank_tab, open_tab, wait }
+import ./life/shapes { basin_of, curves, map_size }
+import ./rules/places { route_between }
+
+with test_tabs
+
+fn open_with_gpu() -> BrowserTab {
+  tab = open_blank_tab()
+  tab.add_gpu()
+  tab.resize(1100, 700)
+  tab.set_frame_rate(4)
+  tab.visit("/")
+  wait(500ms)
+  tab
+}
+
+// Lets time pass without drawing, which is slow in a test, and then draws two frames.
+fn skip(tab: BrowserTab, time: Duration) {
+  tab.set_gpu_drawing(false)
+  wait(time)
+  tab.set_gpu_drawing(true)
+  wait(500ms)
+}
+
+// This is worked out apart from the page's own camera, so as to check it.
+fn pixel_of(tab: BrowserTab, at: Vec2) -> (F64, F64) {
+  box = tab.bounding_box(css("canvas"))
+  scale = min(box.width / F64(map_size.x), box.height / F64(map_size.y))
+  away = (at - map_size / 2).to_f64() * scale
+  (box.width / 2 + away.x, box.height / 2 + away.y)
+}
+
+fn color_of(tab: BrowserTab, at: Vec2) -> TestColor {
+  (x, y) = pixel_of(tab, at)
+  tab.color_at(css("canvas"), x, y)
+}
+
+fn is_water(color: TestColor) -> Bool { color.b > color.r + 15 }
+fn is_green(color: TestColor) -> Bool { color.g > color.r and color.g > color.b + 15 }
+fn is_earth(color: TestColor) -> Bool { color.r > color.g > color.b }
+
+const meadow: Vec2 = vec2(98, 118)
+
+test "a high creek runs in the flood and empties in the dry, while the grass turns to straw" {
+  set_time_limit(120s)
+  tab = open_with_gpu()
+  high_creek = curves[route_between(:lava, :reed)].point(0.5)
+  skip(tab, 25s)
+  expect is_water(color_of(tab, high_creek))
+  expect is_green(color_of(tab, meadow))
+
+  skip(tab, 55s)
+  expect is_earth(color_of(tab, high_creek))
+  expect is_earth(color_of(tab, meadow))
+  expect is_water(color_of(tab, basin_of(:moon).center))
+  expect is_water(color_of(tab, vec2(100, 145)))
+}
+
+test "the picture comes back after the GPU is lost" {
+  set_time_limit(120s)
+  tab = open_with_gpu()
+  tab.lose_gpu(missing_for: 1s)
+  wait(3s)
+  expect is_water(color_of(tab, basin_of(:moon).center))
+}
+
+test "a browser without WebGPU is told so" {
+  expect open_tab("/").is_visible("This browser has no WebGPU, so it can't draw the wetland.")
+}

@@ -1,0 +1,67 @@
+// Draws the world, from the ground up. A Scene holds only what can be made again if the GPU is
+// lost.
+import browser
+import graphics as g
+import shading { Camera2d, black, transparent }
+import ../life/world { World }
+import ../rules/works { Channel }
+import ./relief { Ground }
+import ./sky { Sky }
+import ./terrain
+
+// All that the relief depends on.
+data Survey { camera: Camera2d, width: g.Extent, height: g.Extent, channels: List<Channel> }
+
+// The rules move the water once a day, and `level` follows them smoothly.
+pub type Scene {
+  relief: g.Texture? = none,
+  survey: Survey? = none,
+  level: F32 = 0,
+  seconds: F64 = -1,
+}
+
+pub fn Scene.new() -> Scene { Scene {} }
+
+pub fn Scene.draw(edit self, canvas: HTMLCanvasElement, world: World, camera: Camera2d) {
+  @follow_water(world)
+  var frame = g.Frame.new(canvas)
+  sky = Sky.over(world, @level, camera.size.y / F32(frame.height))
+  ground = @relief_for(
+    Survey { camera, width: frame.width, height: frame.height, channels: world.works.channels },
+    sky,
+  )
+
+  frame.render_to_screen(black, (edit pass) => {
+    pass.camera = camera
+    pass.fill(pixel => {
+      texel = ground.load(pixel.column(), pixel.row())
+      terrain.color_at(pixel.position_2d(), Ground.from_texel(texel), sky)
+    })
+  })
+}
+
+fn Scene.follow_water(edit self, world: World) {
+  elapsed = F32((world.seconds - @seconds).abs())
+  @level = shading.mix(@level, F32(world.level()) / 100, min(elapsed * 4, 1))
+  @seconds = world.seconds
+}
+
+fn Scene.relief_for(edit self, survey: Survey, sky: Sky) -> g.Texture {
+  texture = if @relief is some(kept)
+      and kept.width == survey.width
+      and kept.height == survey.height {
+    kept
+  } else {
+    g.create_writable_texture(survey.width, survey.height)
+  }
+
+  if @survey != survey {
+    texture.redraw(
+      transparent,
+      (edit pass) => relief.draw(edit pass, survey.camera, survey.channels, sky.pixel),
+    )
+    (@relief, @survey) = (texture, survey)
+  }
+
+  texture
+}
