@@ -47,11 +47,11 @@ test "a high creek runs in the flood and empties in the dry, while the grass tur
   set_time_limit(120s)
   tab = open_with_gpu()
   high_creek = curves[route_between(:lava, :reed)].point(0.5)
-  skip(tab, 25s)
+  skip(tab, 32s)
   expect is_water(color_of(tab, high_creek))
   expect is_green(color_of(tab, meadow))
 
-  skip(tab, 55s)
+  skip(tab, 76s)
   expect is_earth(color_of(tab, high_creek))
   expect is_earth(color_of(tab, meadow))
   expect is_water(color_of(tab, basin_of(:moon).center))

@@ -1,6 +1,6 @@
 // When an eel leaves its pond, and which way it goes. Each season gives different routes.
 import random { Rng }
-import ../rules/eel { Passage, Stage }
+import ../rules/eel { Course, Passage, Stage }
 import ../rules/places { Place, routes }
 import ../rules/water { Season }
 import ./waterways { Waterways }
@@ -20,8 +20,23 @@ pub table habit_of(stage: Stage, season: Season) -> Habit {
   _                   | _      => Habit { urge: :to_more_room, daily: 0.003, onward: 0.1 }
 }
 
+// An eel in a pond sets out with this chance, if it has anywhere to go.
+pub fn Habit.course_from(
+  self,
+  pond: Place,
+  chance: F64,
+  waterways: Waterways,
+  edit rng: Rng,
+) -> Course {
+  if rng.chance(chance) and @choose(pond, waterways, edit rng) is some(passage) {
+    :in_channel(passage)
+  } else {
+    :in_pond(pond)
+  }
+}
+
 // Returns none if no open channel leads where the eel wants to go.
-pub fn Habit.choose(self, pond: Place, waterways: Waterways, edit rng: Rng) -> Passage? {
+fn Habit.choose(self, pond: Place, waterways: Waterways, edit rng: Rng) -> Passage? {
   wanted =
     waterways.at(pond).exits.filter(id => @is_drawn(pond, routes[id].beyond(pond), waterways))
   route = try rng.choice(wanted)

@@ -1,17 +1,60 @@
-// The living wetland, which moves on a day at a time.
+// The living wetland. Eels swim at every step, and grow and make up their minds once a day.
+import math { tau }
+import random { Rng }
+import ../rules/eel { Eel, Length, Passage }
+import ../rules/places { Place, routes }
+import ../rules/stock { Stock }
 import ../rules/water { Day, Height, Season, Year, year_days }
 import ../rules/works { Works }
+import ./instinct { habit_of }
+import ./shapes
+import ./swimming { Landmark }
+import ./waterways { Waterways }
 
-pub const days_a_second = 4
+pub const days_a_second = 3
+
+// In a longer step, an eel could pass two landmarks at once.
+const longest_step: F32 = 0.125
 
 // `seconds` is how long the world has run, at its usual pace.
 pub type World {
-  pub works: Works = Works(),
+  pub readonly works: Works = Works(),
+  pub readonly stock: Stock = Stock(),
+  pub readonly waterways: Waterways,
   pub readonly days: Size = 0,
   pub readonly seconds: F64 = 0,
+  rng: Rng,
 }
 
-pub fn World.new() -> World { World {} }
+// A wetland that nobody has worked on, with eels of all ages in the ponds that a creek leads to.
+pub fn World.new(seed: Int) -> World {
+  var world = World { waterways: Waterways(Works(), 0, []), rng: random.new(seed) }
+  for pond in places.ponds {
+    if not world.works.has_way_out(pond, water.max_height) { continue }
+    for _ in 0..pond.room * 9 / 10 { world.stock.admit(resident_of(pond, edit world.rng)) }
+  }
+
+  world.survey()
+  world
+}
+
+fn hatch(edit rng: Rng) -> Eel {
+  Eel {
+    length: rng.between(eel.arriving_length, 140),
+    full_length: rng.between(750, eel.max_length),
+    quirk: F32(rng.float()),
+  }
+}
+
+fn resident_of(pond: Place, edit rng: Rng) -> Eel {
+  young = hatch(edit rng)
+  Eel {
+    ..young,
+    length: min(rng.between(200, 1080), young.full_length),
+    course: :in_pond(pond),
+    at: shapes.basin_of(pond).point(F32(rng.float() * tau), young.quirk.sqrt() * 0.6),
+  }
+}
 
 pub fn World.day(self) -> Day { @days % year_days }
 pub fn World.season(self) -> Season { water.season_of(@day()) }
@@ -19,9 +62,58 @@ pub fn World.year_number(self) -> Size { @days / year_days }
 pub fn World.year(self) -> Year { Year.numbered(@year_number()) }
 pub fn World.level(self) -> Height { @year().level_on(@day()) }
 
-pub fn World.step(edit self, seconds: F32) {
-  @seconds += seconds
-  while F64(@days + 1) <= @seconds * days_a_second { @begin_day() }
+pub fn World.advance(edit self, seconds: F32) {
+  steps = (seconds / longest_step).ceil().to_int_clamped()
+  for _ in 0..steps { @step(seconds / F32(steps)) }
 }
 
-fn World.begin_day(edit self) { @days += 1 }
+fn World.step(edit self, seconds: F32) {
+  @seconds += seconds
+  if F64(@days + 1) <= @seconds * F64(days_a_second) { @begin_day() }
+
+  // The last eel takes the index of one that leaves, so the later ones are dealt with first.
+  for meeting in reverse @swim(seconds) { @settle(meeting) }
+}
+
+data Meeting { index: Size, passage: Passage, landmark: Landmark }
+
+fn World.swim(edit self, seconds: F32) -> List<Meeting> {
+  (season, wet_share) = (@season(), shapes.share_at(F32(@level()) / 100))
+  var meetings = List<Meeting>()
+  @stock.tend((index, edit eel) => match eel.course {
+    :in_pond(pond) => swimming.circle(edit eel, pond, wet_share, seconds)
+    :in_channel(passage) => {
+      is_open = @waterways.is_open(passage.route)
+      landmark = swimming.follow(edit eel, passage, is_open, seconds) else return
+      meetings.push(Meeting { index, passage, landmark })
+      if landmark == :far_end and passage.toward != :sea {
+        habit = habit_of(eel.stage(), season)
+        eel.course = habit.course_from(passage.toward, habit.onward, @waterways, edit @rng)
+      }
+    }
+  })
+
+  meetings
+}
+
+fn World.settle(edit self, meeting: Meeting) {
+  match meeting.landmark {
+    :sill => {}
+    :trap => _ = @stock.meet_trap(meeting.index, meeting.passage.route)
+    :far_end => if meeting.passage.toward == :sea { @stock.go_to_sea(meeting.index) }
+  }
+}
+
+fn World.begin_day(edit self) {
+  @days += 1
+  @survey()
+  season = @season()
+  @stock.tend((_, edit eel) => {
+    :in_pond(pond) = eel.course else return
+    if @rng.chance(0.75 * @waterways.plenty(pond)) { eel.grow() }
+    habit = habit_of(eel.stage(), season)
+    eel.course = habit.course_from(pond, habit.daily, @waterways, edit @rng)
+  })
+}
+
+fn World.survey(edit self) { @waterways = Waterways(@works, @level(), @stock.swimming) }

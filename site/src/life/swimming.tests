@@ -1,0 +1,31 @@
+import ../rules/places { route_between }
+
+const creek = route_between(:swamp, :lagoon)
+
+// Swims an eel until it reaches a pond, in a creek that closes after this many steps.
+fn journey(toward: Place, open_steps: Int) -> (List<Landmark>, Place) {
+  var eel = Eel {
+    length: 600,
+    course: :in_channel(Passage { route: creek, toward, progress: 0 }),
+    at: basin_of(routes[creek].beyond(toward)).center,
+  }
+
+  var passed = List<Landmark>()
+  for step in 0..1000 {
+    :in_channel(passage) = eel.course else break
+    passed.push(follow(edit eel, passage, step < open_steps, 0.125) else continue)
+    if passed.last() == :far_end { return (passed, passage.toward) }
+  }
+
+  panic("the eel never arrived")
+}
+
+expect journey(:lagoon, 1000) == ([:sill, :trap, :far_end], :lagoon)
+expect journey(:swamp, 1000) == ([:trap, :sill, :far_end], :swamp)
+
+test "when a channel closes, an eel only gets through if it's already over the sill" {
+  toward = each(Place.lagoon, Place.swamp)
+  (passed, reached) = journey(toward, each(0..30))
+  expect passed.has(:sill) == (reached == toward)
+  expect journey(toward, 0).1 != toward
+}
