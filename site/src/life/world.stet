@@ -1,20 +1,26 @@
 // The living wetland. Eels swim at every step, and grow and make up their minds once a day.
-import math { tau }
+
 import random { Rng }
-import ../rules/eel { Eel, Length, Passage }
+import ../rules/eel { Passage }
 import ../rules/places { Place, routes }
 import ../rules/stock { Stock }
 import ../rules/water { Day, Height, Season, Year, year_days }
 import ../rules/works { Works }
 import ./instinct { habit_of }
+import ./newcomers
 import ./shapes
 import ./swimming { Landmark }
 import ./waterways { Waterways }
+import ./yearbook { Tally }
 
 pub const days_a_second = 3
 
 // In a longer step, an eel could pass two landmarks at once.
 const longest_step: F32 = 0.125
+
+// The young arrive over this many days at the start of the flood, unless the wetland is full.
+const arrival_days = 45
+const most_swimming = 5000
 
 // `seconds` is how long the world has run, at its usual pace.
 pub type World {
@@ -23,6 +29,8 @@ pub type World {
   pub readonly waterways: Waterways,
   pub readonly days: Size = 0,
   pub readonly seconds: F64 = 0,
+  pub readonly this_year: Tally = Tally {},
+  pub readonly past_years: List<Tally> = [],
   rng: Rng,
 }
 
@@ -31,29 +39,13 @@ pub fn World.new(seed: Int) -> World {
   var world = World { waterways: Waterways(Works(), 0, []), rng: random.new(seed) }
   for pond in places.ponds {
     if not world.works.has_way_out(pond, water.max_height) { continue }
-    for _ in 0..pond.room * 9 / 10 { world.stock.admit(resident_of(pond, edit world.rng)) }
+    for _ in 0..pond.room * 9 / 10 {
+      world.stock.admit(newcomers.resident_of(pond, edit world.rng))
+    }
   }
 
   world.survey()
   world
-}
-
-fn hatch(edit rng: Rng) -> Eel {
-  Eel {
-    length: rng.between(eel.arriving_length, 140),
-    full_length: rng.between(750, eel.max_length),
-    quirk: F32(rng.float()),
-  }
-}
-
-fn resident_of(pond: Place, edit rng: Rng) -> Eel {
-  young = hatch(edit rng)
-  Eel {
-    ..young,
-    length: min(rng.between(200, 1080), young.full_length),
-    course: :in_pond(pond),
-    at: shapes.basin_of(pond).point(F32(rng.float() * tau), young.quirk.sqrt() * 0.6),
-  }
 }
 
 pub fn World.day(self) -> Day { @days % year_days }
@@ -100,13 +92,37 @@ fn World.settle(edit self, meeting: Meeting) {
   match meeting.landmark {
     :sill => {}
     :trap => _ = @stock.meet_trap(meeting.index, meeting.passage.route)
-    :far_end => if meeting.passage.toward == :sea { @stock.go_to_sea(meeting.index) }
+    :far_end => if meeting.passage.toward == :sea { @leave_for_sea(meeting.index) }
   }
+}
+
+// A young eel that finds its way in closed goes back to sea too, but doesn't spawn.
+fn World.leave_for_sea(edit self, index: Size) {
+  if @stock.swimming[index].stage() == :silver { @this_year.spawners += 1 }
+  @stock.go_to_sea(index)
 }
 
 fn World.begin_day(edit self) {
   @days += 1
+  if @day() == 0 { @past_years.push(replace(edit @this_year, Tally {})) }
   @survey()
+  @welcome_young()
+  @feed_and_stir()
+}
+
+fn World.welcome_young(edit self) {
+  day = @day() - water.season_days
+  if day < 0 or day >= arrival_days { return }
+  run = yearbook.young_from(@past_years.last()?.spawners else yearbook.enough_spawners)
+  for _ in run * day / arrival_days..run * (day + 1) / arrival_days {
+    if @stock.swimming.size >= most_swimming { return }
+    mouth = @rng.choice(@waterways.at(:sea).exits) else return
+    @stock.admit(newcomers.from_the_sea(mouth, edit @rng))
+    @this_year.arrived += 1
+  }
+}
+
+fn World.feed_and_stir(edit self) {
   season = @season()
   @stock.tend((_, edit eel) => {
     :in_pond(pond) = eel.course else return

@@ -17,3 +17,12 @@ test "through a year, eels keep to the water, and none reaches a pond that has n
 
   expect world.stock.gone_to_sea > 300
 }
+
+test "left alone, the wetland keeps thousands of eels through a drought" {
+  set_time_limit(120s)
+  var world = World(2)
+  world.advance(year_seconds * 7 + 1)
+  expect world.past_years[0].arrived == 720
+  expect world.past_years.all(year => year.spawners >= yearbook.enough_spawners)
+  expect 2000 < world.stock.swimming.size < 4500
+}
