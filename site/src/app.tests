@@ -69,3 +69,29 @@ test "the picture comes back after the GPU is lost" {
 test "a browser without WebGPU is told so" {
   expect open_tab("/").is_visible("This browser has no WebGPU, so it can't draw the wetland.")
 }
+
+// The colors at the points of a small grid.
+fn colors_around(tab: BrowserTab, at: Vec2, radius: F32) -> List<TestColor> {
+  (left, top) = pixel_of(tab, at - radius)
+  (right, bottom) = pixel_of(tab, at + radius)
+  List.filled_by(144, k => {
+    (across, down) = (F64(k % 12) / 11, F64(k / 12) / 11)
+    tab.color_at(css("canvas"), left + (right - left) * across, top + (bottom - top) * down)
+  })
+}
+
+fn is_gold(color: TestColor) -> Bool { color.r > 130 and color.r > color.b + 40 }
+fn is_silver(color: TestColor) -> Bool { color.r > 165 and color.b >= color.r }
+
+fn is_mint(color: TestColor) -> Bool {
+  color.g > 160 and color.g > color.r + 45 and color.g > color.b + 8
+}
+
+test "eels of each age show in a stocked pond, and none in the pond that has no channel" {
+  set_time_limit(120s)
+  tab = open_with_gpu()
+  swamp = colors_around(tab, basin_of(:swamp).center, 6)
+  expect swamp.any(is_gold) and swamp.any(is_silver) and swamp.any(is_mint)
+  moon = colors_around(tab, basin_of(:moon).center, 4)
+  expect not moon.any(color => is_gold(color) or is_silver(color) or is_mint(color))
+}

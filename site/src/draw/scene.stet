@@ -5,6 +5,7 @@ import graphics as g
 import shading { Camera2d, black, transparent }
 import ../life/world { World }
 import ../rules/works { Channel }
+import ./eels { Figure }
 import ./relief { Ground }
 import ./sky { Sky }
 import ./terrain
@@ -37,6 +38,8 @@ pub fn Scene.draw(edit self, canvas: HTMLCanvasElement, world: World, camera: Ca
       texel = ground.load(pixel.column(), pixel.row())
       terrain.color_at(pixel.position_2d(), Ground.from_texel(texel), sky)
     })
+
+    eels.draw(edit pass, world.stock.swimming.map(Figure.of), sky)
   })
 }
 
