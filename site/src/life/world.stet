@@ -2,11 +2,12 @@
 
 import random { Rng }
 import ../rules/eel { Passage }
-import ../rules/places { Place, routes }
+import ../rules/places { RouteId, route_between }
 import ../rules/stock { Stock }
 import ../rules/water { Day, Height, Season, Year, year_days }
 import ../rules/works { Works }
 import ./instinct { habit_of }
+import ./jobs { Job }
 import ./newcomers
 import ./shapes
 import ./swimming { Landmark }
@@ -21,6 +22,9 @@ const longest_step: F32 = 0.125
 // The young arrive over this many days at the start of the flood, unless the wetland is full.
 const arrival_days = 45
 const most_swimming = 5000
+
+// The baskets are emptied this often.
+pub const lifting_days = 10
 
 // `seconds` is how long the world has run, at its usual pace.
 pub type World {
@@ -46,6 +50,27 @@ pub fn World.new(seed: Int) -> World {
 
   world.survey()
   world
+}
+
+// The wetland that a class begins with. It has one of each kind of work to learn from, and the
+// first run to the sea is under way.
+pub fn World.for_class() -> World {
+  var world = World(1)
+  {
+    world.work(route_between(:reed, :lagoon), :cut(70))
+    world.work(route_between(:spring, :heron), :wall(90))
+    world.work(route_between(:swamp, :lagoon), :trap(45))
+  } catch _ {
+    panic("the example works were refused")
+  }
+
+  world.advance(15.5)
+  world
+}
+
+pub fn World.work(edit self, id: RouteId, job: Job) {
+  job.carry_out(id, edit @works, edit @stock)
+  @survey()
 }
 
 pub fn World.day(self) -> Day { @days % year_days }
@@ -108,6 +133,11 @@ fn World.begin_day(edit self) {
   @survey()
   @welcome_young()
   @feed_and_stir()
+  if @day() % lifting_days == lifting_days - 1 { @lift_traps() }
+}
+
+fn World.lift_traps(edit self) {
+  for id in @stock.traps.keys() { @this_year.add_catch(@stock.lift_trap(id)) }
 }
 
 fn World.welcome_young(edit self) {

@@ -1,4 +1,5 @@
 import ../draw/relief
+import ../rules/trap
 
 const year_seconds = F32(year_days / days_a_second)
 
@@ -25,4 +26,43 @@ test "left alone, the wetland keeps thousands of eels through a drought" {
   expect world.past_years[0].arrived == 720
   expect world.past_years.all(year => year.spawners >= yearbook.enough_spawners)
   expect 2000 < world.stock.swimming.size < 4500
+}
+
+// The sixth year of a wetland that has a trap of this weave in each of these creeks.
+fn fished_with(weave: trap.Weave, creeks: [RouteId]) -> Tally {
+  var world = World(3)
+  for id in creeks { world.work(id, :trap(weave)) }
+  world.advance(year_seconds * 6 + 1)
+  world.past_years[5]
+}
+
+test "coarse traps go on feeding the camp, while fine ones everywhere empty the wetland" {
+  set_time_limit(120s)
+  careful = fished_with(47, [0, 1, 4, 6, 14, 19])
+  greedy = fished_with(5, [0, 1, 4, 6, 8, 9, 11, 14, 16, 17, 19, 23])
+  expect careful.young_taken == 0 and careful.spawners >= yearbook.enough_spawners
+  expect greedy.young_taken > 0 and greedy.spawners < 30
+  expect careful.grams > 4 * greedy.grams
+}
+
+test "no eel passes a wall that the water never tops" {
+  var world = World(1)
+  for id in [0, 1] { world.work(id, :wall(180)) }
+  world.advance(year_seconds - 1)
+  expect world.stock.gone_to_sea == 0 and world.this_year.arrived == 0
+}
+
+test "a new channel lets eels into an empty pond" {
+  var world = World(1)
+  world.work(route_between(:moon, :heron), :cut(100))
+  world.advance(year_seconds)
+  expect world.waterways.at(:moon).eels > 50
+}
+
+test "a trap needs a channel, and goes when that's filled in" {
+  var world = World(1)
+  id = route_between(:moon, :heron)
+  expect world.work(id, :trap(30)) fails works.Refusal.no_channel
+  for job in [Job.cut(50), :trap(30), :remove(:channel)] { world.work(id, job) }
+  expect jobs.pieces_on(id, world.works, world.stock).is_empty()
 }

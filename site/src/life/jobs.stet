@@ -1,0 +1,35 @@
+// What a student can do to a route.
+import ../rules/places { RouteId, routes }
+import ../rules/stock { Stock }
+import ../rules/trap { Weave }
+import ../rules/water { Height }
+import ../rules/works { Refusal, Works }
+
+pub type Piece = trap | wall | channel
+pub type Job = cut(Height) | wall(Height) | trap(Weave) | remove(Piece)
+
+pub fn Job.carry_out(self, id: RouteId, edit works: Works, edit stock: Stock) {
+  match self {
+    :cut(bed) => works.cut(id, bed)
+    :wall(top) => works.build_wall(id, top)
+    :trap(weave) => {
+      if works.channels[id].bed is none { fail Refusal.no_channel }
+      stock.set_trap(id, weave)
+    }
+    :remove(:trap) => stock.remove_trap(id)
+    :remove(:wall) => works.remove_wall(id)
+    :remove(:channel) => {
+      stock.remove_trap(id)
+      works.fill_in(id)
+    }
+  }
+}
+
+// What people have put on a route, from the top down.
+pub fn pieces_on(id: RouteId, works: Works, stock: Stock) -> List<Piece> {
+  Piece.all.filter(piece => match piece {
+    :trap => stock.traps.has(id)
+    :wall => works.channels[id].wall is not none
+    :channel => works.channels[id].bed != routes[id].creek
+  })
+}
