@@ -1,7 +1,7 @@
 // These tests open the page in a tab that has a GPU, and look at the picture.
 import shading { Vec2, vec2 }
 import test_tabs { BrowserTab, TestColor, css, open_blank_tab, open_tab, wait }
-import ./life/shapes { basin_of, curves, map_size }
+import ./life/shapes { basin_of, curves, map_size, sill_along, trap_along }
 import ./rules/places { route_between }
 
 with test_tabs
@@ -47,7 +47,7 @@ test "a high creek runs in the flood and empties in the dry, while the grass tur
   set_time_limit(120s)
   tab = open_with_gpu()
   high_creek = curves[route_between(:lava, :reed)].point(0.5)
-  skip(tab, 32s)
+  skip(tab, 17s)
   expect is_water(color_of(tab, high_creek))
   expect is_green(color_of(tab, meadow))
 
@@ -94,4 +94,21 @@ test "eels of each age show in a stocked pond, and none in the pond that has no 
   expect swamp.any(is_gold) and swamp.any(is_silver) and swamp.any(is_mint)
   moon = colors_around(tab, basin_of(:moon).center, 4)
   expect not moon.any(color => is_gold(color) or is_silver(color) or is_mint(color))
+}
+
+fn is_basalt(color: TestColor) -> Bool {
+  color.g < 130 and -4 < color.g - color.r < 12 and color.b > color.g
+}
+
+test "the example channel, wall and trap are drawn where they stand" {
+  set_time_limit(120s)
+  tab = open_with_gpu()
+  (cut, walled) = (curves[route_between(:reed, :lagoon)], curves[route_between(:spring, :heron)])
+  (trapped, plain) = (curves[route_between(:swamp, :lagoon)], curves[route_between(:heron, :swan)])
+  expect colors_around(tab, cut.point(0.5, 3), 1).count(is_basalt) > 30
+  expect colors_around(tab, plain.point(0.5, 3), 1).count(is_basalt) < 10
+  expect colors_around(tab, walled.point(sill_along), 0.7).sum(color => color.b - color.r)
+    < colors_around(tab, walled.point(0.6), 0.7).sum(color => color.b - color.r) * 3 / 4
+  expect colors_around(tab, trapped.point(trap_along), 1).count(is_gold) > 40
+  expect colors_around(tab, plain.point(trap_along), 1).count(is_gold) < 20
 }

@@ -5,9 +5,11 @@ import graphics as g
 import shading { Camera2d, black, transparent }
 import ../life/world { World }
 import ../rules/works { Channel }
+import ./baskets
 import ./eels { Figure }
 import ./relief { Ground }
 import ./sky { Sky }
+import ./stones
 import ./terrain
 
 // All that the relief depends on.
@@ -39,7 +41,9 @@ pub fn Scene.draw(edit self, canvas: HTMLCanvasElement, world: World, camera: Ca
       terrain.color_at(pixel.position_2d(), Ground.from_texel(texel), sky)
     })
 
+    stones.draw(edit pass, stones.of_works(world), sky)
     eels.draw(edit pass, world.stock.swimming.map(Figure.of), sky)
+    baskets.draw(edit pass, world.stock, sky)
   })
 }
 

@@ -1,7 +1,7 @@
 // The world that the page shows, and its clock. It runs with or without a GPU.
 import ../life/world { World }
 
-pub var wetland = World(1)
+pub var wetland = World.for_class()
 
 // A hidden tab gets no frames, so the gap between two is limited.
 const longest_frame_ms = 250.0
