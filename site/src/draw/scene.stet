@@ -11,6 +11,7 @@ import ./relief { Ground }
 import ./sky { Sky }
 import ./stones
 import ./terrain
+import ./trails { Trails }
 
 // All that the relief depends on.
 data Survey { camera: Camera2d, width: g.Extent, height: g.Extent, channels: List<Channel> }
@@ -19,6 +20,7 @@ data Survey { camera: Camera2d, width: g.Extent, height: g.Extent, channels: Lis
 pub type Scene {
   relief: g.Texture? = none,
   survey: Survey? = none,
+  trails: Trails = Trails(),
   level: F32 = 0,
   seconds: F64 = -1,
 }
@@ -27,6 +29,7 @@ pub fn Scene.new() -> Scene { Scene {} }
 
 pub fn Scene.draw(edit self, canvas: HTMLCanvasElement, world: World, camera: Camera2d) {
   @follow_water(world)
+  @trails.follow(world.traffic.during(world.season()), 0.1)
   var frame = g.Frame.new(canvas)
   sky = Sky.over(world, @level, camera.size.y / F32(frame.height))
   ground = @relief_for(
@@ -41,6 +44,7 @@ pub fn Scene.draw(edit self, canvas: HTMLCanvasElement, world: World, camera: Ca
       terrain.color_at(pixel.position_2d(), Ground.from_texel(texel), sky)
     })
 
+    @trails.draw(edit pass, sky)
     stones.draw(edit pass, stones.of_works(world), sky)
     eels.draw(edit pass, world.stock.swimming.map(Figure.of), sky)
     baskets.draw(edit pass, world.stock, sky)

@@ -97,3 +97,13 @@ pub fn Curve.locate(self, at: Vec2) -> (F32, F32) {
   slant = (@swerve(along + 0.01) - @swerve(along)) * 100 / chord.length()
   (along, (at - @point(along)).length() / shading.sqrt(1 + slant * slant))
 }
+
+// The reverse of `point`.
+pub fn Curve.straighten(self, at: Vec2) -> (F32, F32) {
+  chord = @end - @start
+  along = (at - @start).dot(chord) / chord.length_squared()
+  (along, chord.cross(at - @start) / chord.length() - @swerve(along))
+}
+
+// A rectangle with room for the line and whatever is drawn beside it.
+pub fn Curve.quad(self) -> shading.Quad { shading.Quad.stroke(@start, @end, 10) }

@@ -11,6 +11,7 @@ import ./jobs { Job }
 import ./newcomers
 import ./shapes
 import ./swimming { Landmark }
+import ./traffic { Traffic }
 import ./waterways { Waterways }
 import ./yearbook { Tally }
 
@@ -31,6 +32,7 @@ pub type World {
   pub readonly works: Works = Works(),
   pub readonly stock: Stock = Stock(),
   pub readonly waterways: Waterways,
+  pub readonly traffic: Traffic = Traffic(),
   pub readonly days: Size = 0,
   pub readonly seconds: F64 = 0,
   pub readonly this_year: Tally = Tally {},
@@ -115,7 +117,7 @@ fn World.swim(edit self, seconds: F32) -> List<Meeting> {
 
 fn World.settle(edit self, meeting: Meeting) {
   match meeting.landmark {
-    :sill => {}
+    :sill => @traffic.count(@season(), meeting.passage.route, meeting.passage.toward)
     :trap => _ = @stock.meet_trap(meeting.index, meeting.passage.route)
     :far_end => if meeting.passage.toward == :sea { @leave_for_sea(meeting.index) }
   }
@@ -130,6 +132,7 @@ fn World.leave_for_sea(edit self, index: Size) {
 fn World.begin_day(edit self) {
   @days += 1
   if @day() == 0 { @past_years.push(replace(edit @this_year, Tally {})) }
+  if @day() % water.season_days == 0 { @traffic.begin(@season()) }
   @survey()
   @welcome_young()
   @feed_and_stir()

@@ -66,3 +66,16 @@ test "a trap needs a channel, and goes when that's filled in" {
   for job in [Job.cut(50), :trap(30), :remove(:channel)] { world.work(id, job) }
   expect jobs.pieces_on(id, world.works, world.stock).is_empty()
 }
+
+test "the trails lead to the sea in the rains and inland in the flood, and begin afresh each year" {
+  var world = World(1)
+  world.advance(year_seconds - 1)
+  mouth = route_between(:lagoon, :sea)
+  (rains, flood) = (world.traffic.during(:rains)[mouth], world.traffic.during(:flood)[mouth])
+  expect rains.down > 100 and rains.up == 0 and flood.up > 3 * flood.down
+  expect world.traffic.during(:dry)[route_between(:lava, :reed)] == traffic.Crossings {}
+
+  world.advance(1.2)
+  expect world.traffic.during(:rains)[mouth].down == 0
+    and world.traffic.during(:flood)[mouth] == flood
+}
