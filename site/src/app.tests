@@ -1,8 +1,9 @@
 // These tests open the page in a tab that has a GPU, and look at the picture.
 import shading { Vec2, vec2 }
 import test_tabs { BrowserTab, TestColor, css, open_blank_tab, open_tab, wait }
+import ./draw/marks
 import ./life/shapes { basin_of, curves, map_size, sill_along, trap_along }
-import ./rules/places { route_between }
+import ./rules/places { Place, route_between }
 
 with test_tabs
 
@@ -111,4 +112,18 @@ test "the example channel, wall and trap are drawn where they stand" {
     < colors_around(tab, walled.point(0.6), 0.7).sum(color => color.b - color.r) * 3 / 4
   expect colors_around(tab, trapped.point(trap_along), 1).count(is_gold) > 40
   expect colors_around(tab, plain.point(trap_along), 1).count(is_gold) < 20
+}
+
+fn is_orange(color: TestColor) -> Bool { color.r > 230 and color.g < 170 and color.b < 90 }
+
+fn is_ringed(tab: BrowserTab, pond: Place) -> Bool {
+  List
+    .filled_by(8, k => basin_of(pond).point(F32(k) * 0.13, marks.ring_share))
+    .any(at => is_orange(color_of(tab, at)))
+}
+
+test "just the ponds whose exits are all above this year's low water are ringed" {
+  set_time_limit(120s)
+  tab = open_with_gpu()
+  expect places.ponds.filter(pond => is_ringed(tab, pond)) == [:reed, :lava, :spring, :moon, :duck]
 }

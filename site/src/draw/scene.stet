@@ -7,6 +7,7 @@ import ../life/world { World }
 import ../rules/works { Channel }
 import ./baskets
 import ./eels { Figure }
+import ./marks
 import ./relief { Ground }
 import ./sky { Sky }
 import ./stones
@@ -48,6 +49,7 @@ pub fn Scene.draw(edit self, canvas: HTMLCanvasElement, world: World, camera: Ca
     stones.draw(edit pass, stones.of_works(world), sky)
     eels.draw(edit pass, world.stock.swimming.map(Figure.of), sky)
     baskets.draw(edit pass, world.stock, sky)
+    marks.draw(edit pass, world.works.marked_in(world.year()), sky)
   })
 }
 
