@@ -1,7 +1,17 @@
 // Channels for Eels. rules/ has what's proved, life/ moves the eels, draw/ has the shaders, and
 // page/ has the controls.
+import ./page/almanac { Almanac }
+import ./page/bar { Bar }
+import ./page/census { Census }
 import ./page/picture { Picture }
 
 view Page() {
-  <main><Picture/></main>
+  <main class="page dark">
+    <Bar/>
+    <div class="map"><Picture/></div>
+    <aside class="panel">
+      <Almanac/>
+      <Census/>
+    </aside>
+  </main>
 }

@@ -1,6 +1,6 @@
 // These tests open the page in a tab that has a GPU, and look at the picture.
 import shading { Vec2, vec2 }
-import test_tabs { BrowserTab, TestColor, css, open_blank_tab, open_tab, wait }
+import test_tabs { BrowserTab, TestColor, css, open_blank_tab, open_tab, role, wait }
 import ./draw/marks
 import ./life/shapes { basin_of, curves, map_size, sill_along, trap_along }
 import ./rules/places { Place, route_between }
@@ -17,10 +17,13 @@ fn open_with_gpu() -> BrowserTab {
   tab
 }
 
-// Lets time pass without drawing, which is slow in a test, and then draws two frames.
+// Runs the world on at six times its pace without drawing, which is slow in a test. Then it pauses,
+// and draws two frames.
 fn skip(tab: BrowserTab, time: Duration) {
   tab.set_gpu_drawing(false)
-  wait(time)
+  tab.click("Fast")
+  wait(time / 6)
+  tab.click("Pause")
   tab.set_gpu_drawing(true)
   wait(500ms)
 }
@@ -126,4 +129,23 @@ test "just the ponds whose exits are all above this year's low water are ringed"
   set_time_limit(120s)
   tab = open_with_gpu()
   expect places.ponds.filter(pond => is_ringed(tab, pond)) == [:reed, :lava, :spring, :moon, :duck]
+}
+
+test "a creek has silver trails for a season when eels used it, and not for one when none did" {
+  set_time_limit(120s)
+  tab = open_with_gpu()
+  skip(tab, 70s)
+  var redness = List<Int>()
+  for season in ["Rains", "Ebb"] {
+    tab.set_gpu_drawing(false)
+    tab.click(role(:button, season))
+    wait(8s)
+    tab.set_gpu_drawing(true)
+    wait(500ms)
+    mouth = curves[route_between(:lagoon, :sea)].point(0.45)
+    redness.push(colors_around(tab, mouth, 1).sum(color => color.r))
+  }
+
+  // Silver has far more red in it than water has.
+  expect redness[0] > redness[1] * 3 / 2
 }

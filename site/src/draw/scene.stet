@@ -4,6 +4,7 @@ import browser
 import graphics as g
 import shading { Camera2d, black, transparent }
 import ../life/world { World }
+import ../rules/water { Season }
 import ../rules/works { Channel }
 import ./baskets
 import ./eels { Figure }
@@ -13,6 +14,9 @@ import ./sky { Sky }
 import ./stones
 import ./terrain
 import ./trails { Trails }
+
+// What the viewer has chosen to see.
+pub data Outlook { camera: Camera2d, trail_season: Season }
 
 // All that the relief depends on.
 data Survey { camera: Camera2d, width: g.Extent, height: g.Extent, channels: List<Channel> }
@@ -28,9 +32,10 @@ pub type Scene {
 
 pub fn Scene.new() -> Scene { Scene {} }
 
-pub fn Scene.draw(edit self, canvas: HTMLCanvasElement, world: World, camera: Camera2d) {
+pub fn Scene.draw(edit self, canvas: HTMLCanvasElement, world: World, outlook: Outlook) {
+  camera = outlook.camera
   @follow_water(world)
-  @trails.follow(world.traffic.during(world.season()), 0.1)
+  @trails.follow(world.traffic.during(outlook.trail_season), 0.15)
   var frame = g.Frame.new(canvas)
   sky = Sky.over(world, @level, camera.size.y / F32(frame.height))
   ground = @relief_for(

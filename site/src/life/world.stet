@@ -81,6 +81,8 @@ pub fn World.year_number(self) -> Size { @days / year_days }
 pub fn World.year(self) -> Year { Year.numbered(@year_number()) }
 pub fn World.level(self) -> Height { @year().level_on(@day()) }
 
+pub fn World.has_seen(self, season: Season) -> Bool { @days >= Int(season) * water.season_days }
+
 pub fn World.advance(edit self, seconds: F32) {
   steps = (seconds / longest_step).ceil().to_int_clamped()
   for _ in 0..steps { @step(seconds / F32(steps)) }

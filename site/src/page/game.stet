@@ -1,7 +1,21 @@
 // The world that the page shows, and its clock. It runs with or without a GPU.
 import ../life/world { World }
+import ../rules/water { Season }
+
+pub table Pace | title: Str | speed: F64 {
+  paused       | "Pause"    | 0
+  usual        | "Play"     | 1
+  fast         | "Fast"     | 6
+}
 
 pub var wetland = World.for_class()
+pub var pace = Pace.usual
+
+// The season whose trails are drawn, or none for whichever it is now.
+pub var trail_season: Season? = none
+
+pub fn set_pace(chosen: Pace) { @pace = chosen }
+pub fn show_trails(season: Season?) { @trail_season = season }
 
 // A hidden tab gets no frames, so the gap between two is limited.
 const longest_frame_ms = 250.0
@@ -10,7 +24,7 @@ task keep_time {
   var last_frame = await Window.next_frame()
   loop {
     now = await Window.next_frame()
-    @wetland.advance(F32(min(now - last_frame, longest_frame_ms) / 1000))
+    @wetland.advance(F32(min(now - last_frame, longest_frame_ms) / 1000 * @pace.speed))
     last_frame = now
   }
 }

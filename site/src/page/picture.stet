@@ -3,7 +3,7 @@ import browser
 import gpu
 import graphics
 import shading { Camera2d, vec2 }
-import ../draw/scene { Scene }
+import ../draw/scene { Outlook, Scene }
 import ../life/shapes { map_size }
 import ./game
 
@@ -32,7 +32,10 @@ task paint {
     graphics.resize_to_display(canvas, most_pixels: 2_500_000)
     pixels = vec2(F32(canvas.width), F32(canvas.height))
     size = pixels * max(map_size.x / pixels.x, map_size.y / pixels.y)
-    scene.draw(canvas, game.wetland, Camera2d { top_left: (map_size - size) / 2, size })
+    scene.draw(canvas, game.wetland, Outlook {
+      camera: Camera2d { top_left: (map_size - size) / 2, size },
+      trail_season: game.trail_season else game.wetland.season(),
+    })
   }
 }
 

@@ -1,0 +1,15 @@
+import test_tabs { css, open_tab, wait }
+
+test "time can be paused and hurried, and the almanac follows it" with test_tabs {
+  tab = open_tab("/")
+  tab.set_frame_rate(4)
+  tab.click("Pause")
+  wait(20s)
+  expect tab.texts(css(".almanac header > *")) == ["Year 1 · Rains", "An ordinary year"]
+  expect tab.is_visible("The water is at 131 cm. Low water will be 45 cm.")
+
+  tab.click("Fast")
+  wait(24s)
+  expect tab.texts(css(".almanac header > *")) == ["Year 2 · Flood", "A wet year"]
+  expect tab.is_visible("The water is at 195 cm. Low water will be 85 cm.")
+}
