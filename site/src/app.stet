@@ -3,12 +3,12 @@
 import ./page/almanac { Almanac }
 import ./page/bar { Bar }
 import ./page/census { Census }
-import ./page/picture { Picture }
+import ./page/map { WetlandMap }
 
 view Page() {
   <main class="page dark">
     <Bar/>
-    <div class="map"><Picture/></div>
+    <WetlandMap/>
     <aside class="panel">
       <Almanac/>
       <Census/>

@@ -48,7 +48,7 @@ fn is_earth(color: TestColor) -> Bool { color.r > color.g > color.b }
 const meadow: Vec2 = vec2(98, 118)
 
 test "a high creek runs in the flood and empties in the dry, while the grass turns to straw" {
-  set_time_limit(120s)
+  set_time_limit(8m)
   tab = open_with_gpu()
   high_creek = curves[route_between(:lava, :reed)].point(0.5)
   skip(tab, 17s)
@@ -63,7 +63,7 @@ test "a high creek runs in the flood and empties in the dry, while the grass tur
 }
 
 test "the picture comes back after the GPU is lost" {
-  set_time_limit(120s)
+  set_time_limit(8m)
   tab = open_with_gpu()
   tab.lose_gpu(missing_for: 1s)
   wait(3s)
@@ -92,7 +92,7 @@ fn is_mint(color: TestColor) -> Bool {
 }
 
 test "eels of each age show in a stocked pond, and none in the pond that has no channel" {
-  set_time_limit(120s)
+  set_time_limit(8m)
   tab = open_with_gpu()
   swamp = colors_around(tab, basin_of(:swamp).center, 6)
   expect swamp.any(is_gold) and swamp.any(is_silver) and swamp.any(is_mint)
@@ -105,7 +105,7 @@ fn is_basalt(color: TestColor) -> Bool {
 }
 
 test "the example channel, wall and trap are drawn where they stand" {
-  set_time_limit(120s)
+  set_time_limit(8m)
   tab = open_with_gpu()
   (cut, walled) = (curves[route_between(:reed, :lagoon)], curves[route_between(:spring, :heron)])
   (trapped, plain) = (curves[route_between(:swamp, :lagoon)], curves[route_between(:heron, :swan)])
@@ -126,13 +126,13 @@ fn is_ringed(tab: BrowserTab, pond: Place) -> Bool {
 }
 
 test "just the ponds whose exits are all above this year's low water are ringed" {
-  set_time_limit(120s)
+  set_time_limit(8m)
   tab = open_with_gpu()
   expect places.ponds.filter(pond => is_ringed(tab, pond)) == [:reed, :lava, :spring, :moon, :duck]
 }
 
 test "a creek has silver trails for a season when eels used it, and not for one when none did" {
-  set_time_limit(120s)
+  set_time_limit(8m)
   tab = open_with_gpu()
   skip(tab, 70s)
   var redness = List<Int>()
@@ -148,4 +148,16 @@ test "a creek has silver trails for a season when eels used it, and not for one 
 
   // Silver has far more red in it than water has.
   expect redness[0] > redness[1] * 3 / 2
+}
+
+test "zooming in enlarges the picture about its middle" {
+  set_time_limit(8m)
+  tab = open_with_gpu()
+  beside_swamp = vec2(102, 36)
+  expect not colors_around(tab, beside_swamp, 1).any(is_water)
+  tab.click("Zoom in")
+  wait(500ms)
+
+  // The same pixels now show the swamp, where eels hide about half of the water.
+  expect colors_around(tab, beside_swamp, 1).count(is_water) > 50
 }

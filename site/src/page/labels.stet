@@ -1,0 +1,26 @@
+// Each pond's name, and in words what its ring means.
+import math { pi }
+import ../draw/marks
+import ../life/shapes
+import ../rules/places
+import ./game
+import ./viewport { Viewport }
+
+pub view Labels(viewport: Viewport) {
+  live marked = game.wetland.works.marked_in(game.wetland.year())
+  live cut_off = game.wetland.works.cut_off_at(game.wetland.level())
+
+  <ul class="labels" class.tiny={viewport.scale() < 3} aria-label="Ponds">
+    for pond in places.ponds {
+      at = viewport.to_screen(shapes.basin_of(pond).point(-pi / 2, marks.ring_share))
+      <li class.marked={@marked.has(pond)} style.left="{at.x}px" style.top="{at.y}px">
+        <b>{pond.title}</b>
+        if @marked.has(pond) {
+          <span>
+            if @cut_off.has(pond) { " is cut off" } else { " will be cut off" }
+          </span>
+        }
+      </li>
+    }
+  </ul>
+}
