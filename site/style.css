@@ -38,7 +38,8 @@
 
 .chart { width: 100%; font-size: 10px; }
 .chart text { fill: #b3c4c9; }
-.chart .setting { stroke: var(--primary); stroke-width: 2; }
+
+.toasts { --toasts-inset: 70px auto auto 16px; }
 
 @media (max-width: 760px) {
   .page { grid-template: "bar" auto "map" min(80vw, 45vh) "panel" minmax(0, 1fr) / minmax(0, 1fr); }

@@ -1,9 +1,11 @@
 // Channels for Eels. rules/ has what's proved, life/ moves the eels, draw/ has the shaders, and
 // page/ has the controls.
+import widgets/toasts
 import ./page/almanac { Almanac }
 import ./page/bar { Bar }
 import ./page/census { Census }
 import ./page/map { WetlandMap }
+import ./page/toolbox { Toolbox }
 
 view Page() {
   <main class="page dark">
@@ -11,7 +13,9 @@ view Page() {
     <WetlandMap/>
     <aside class="panel">
       <Almanac/>
+      <Toolbox/>
       <Census/>
     </aside>
+    <toasts.ToastList/>
   </main>
 }

@@ -161,3 +161,64 @@ test "zooming in enlarges the picture about its middle" {
   // The same pixels now show the swamp, where eels hide about half of the water.
   expect colors_around(tab, beside_swamp, 1).count(is_water) > 50
 }
+
+fn click_on(tab: BrowserTab, at: Vec2) {
+  (x, y) = pixel_of(tab, at)
+  tab.point_at(css("canvas"), x, y)
+  tab.pointer_down()
+  tab.pointer_up()
+  wait(500ms)
+}
+
+fn is_chalk(color: TestColor) -> Bool { color.r > 200 and color.g > 200 }
+
+test "a click on a dotted line cuts a channel, and the pond keeps its ring unless that's low" {
+  set_time_limit(8m)
+  tab = open_with_gpu()
+  site = curves[route_between(:moon, :heron)].point(0.5)
+  expect colors_around(tab, site, 1).any(is_chalk) and not is_water(color_of(tab, site))
+
+  tab.type("Height of the bed", "50")
+  click_on(tab, site)
+  expect is_water(color_of(tab, site)) and is_ringed(tab, :moon)
+  expect tab.is_visible("66 loads of stone left") and tab.is_visible("Bed at 50 cm, open now.")
+
+  tab.type("Height of the bed", "40")
+  click_on(tab, site)
+  expect not is_ringed(tab, :moon)
+}
+
+test "a wall and a trap can be put on one creek, and each is removed by a click on it" {
+  set_time_limit(2m)
+  tab = open_tab("/")
+  tab.click("Pause")
+  creek = curves[route_between(:frog, :swamp)]
+  tab.click("Wall")
+  tab.type("Height of the wall", "150")
+  click_on(tab, creek.point(0.5))
+  tab.click("Trap")
+  tab.type("Weave", "30")
+  expect tab.is_visible("Eels under 60 cm long slip through.")
+  click_on(tab, creek.point(0.5))
+  expect tab.is_visible(
+    "Bed at 20 cm, wall up to 150 cm, closed now. Its 30 mm trap holds 0 of 24."
+  )
+  expect tab.is_visible("Frog Marsh is cut off")
+
+  tab.click("Remove")
+  click_on(tab, creek.point(sill_along))
+  expect tab.is_visible("Bed at 20 cm, open now. Its 30 mm trap holds 0 of 24.")
+  click_on(tab, creek.point(trap_along))
+  expect tab.is_visible("Bed at 20 cm, open now.") and tab.is_visible("81 loads of stone left")
+}
+
+test "the keyboard can work on a route, and is told why a job is refused" {
+  set_time_limit(2m)
+  tab = open_tab("/")
+  tab.click("Trap")
+  tab.press_in("Trap: Moon Pond to Heron Pool", "enter")
+  expect tab.has_text(css(".toast"), "There's no channel here yet.")
+  tab.click("Channel")
+  tab.press_in("Channel: Moon Pond to Heron Pool", "enter")
+  expect tab.is_visible("65 loads of stone left")
+}

@@ -4,10 +4,12 @@ import browser
 import graphics as g
 import shading { Camera2d, black, transparent }
 import ../life/world { World }
+import ../rules/places { RouteId }
 import ../rules/water { Season }
 import ../rules/works { Channel }
 import ./baskets
 import ./eels { Figure }
+import ./guides
 import ./marks
 import ./relief { Ground }
 import ./sky { Sky }
@@ -16,7 +18,7 @@ import ./terrain
 import ./trails { Trails }
 
 // What the viewer has chosen to see.
-pub data Outlook { camera: Camera2d, trail_season: Season }
+pub data Outlook { camera: Camera2d, trail_season: Season, shows_sites: Bool, pointed: RouteId? }
 
 // All that the relief depends on.
 data Survey { camera: Camera2d, width: g.Extent, height: g.Extent, channels: List<Channel> }
@@ -54,6 +56,7 @@ pub fn Scene.draw(edit self, canvas: HTMLCanvasElement, world: World, outlook: O
     stones.draw(edit pass, stones.of_works(world), sky)
     eels.draw(edit pass, world.stock.swimming.map(Figure.of), sky)
     baskets.draw(edit pass, world.stock, sky)
+    guides.draw(edit pass, world.works, outlook.shows_sites, outlook.pointed, sky)
     marks.draw(edit pass, world.works.marked_in(world.year()), sky)
   })
 }

@@ -1,6 +1,7 @@
 // The date, and a chart of this year's water.
 import ../rules/water { Height, Season, Year, season_days, year_days }
 import ./game
+import ./tools
 
 const chart_width = 300.0
 const chart_floor = 84.0
@@ -40,6 +41,13 @@ pub view Almanac() {
         stroke="#ff9a45"
         stroke-dasharray="5 3"
       />
+      if tools.tool is :channel | :wall {
+        y = y_of(if tools.tool == :wall { tools.wall_top } else { tools.bed })
+        <line x1="0" x2="300" y1={y} y2={y} stroke="white"/>
+        <text x="112" y={if y < 20 { y + 11 } else { y - 4 }} text-anchor="middle">
+          "your {tools.tool.name}"
+        </text>
+      }
       <circle cx={x_of(@day)} cy={y_of(@level)} r="4" fill="white"/>
     </svg>
     <p>"The water is at {@level} cm. Low water will be {@year.low} cm."</p>

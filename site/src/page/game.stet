@@ -1,5 +1,7 @@
 // The world that the page shows, and its clock. It runs with or without a GPU.
+import ../life/jobs { Job }
 import ../life/world { World }
+import ../rules/places { RouteId }
 import ../rules/water { Season }
 
 pub table Pace | title: Str | speed: F64 {
@@ -14,6 +16,7 @@ pub var pace = Pace.usual
 // The season whose trails are drawn, or none for whichever it is now.
 pub var trail_season: Season? = none
 
+pub fn work(id: RouteId, job: Job) { @wetland.work(id, job) }
 pub fn set_pace(chosen: Pace) { @pace = chosen }
 pub fn show_trails(season: Season?) { @trail_season = season }
 

@@ -2,12 +2,26 @@
 import page
 import extra/gestures { Motion }
 import extra/zoomable/buttons { Buttons }
+import ../draw/scene { Outlook }
+import ../life/shapes { curves }
+import ../rules/places { route_count, routes }
+import ./advice
+import ./game
+import ./hint { Hint }
 import ./labels { Labels }
 import ./picture { Picture }
+import ./tools
 import ./viewport { Viewport, closest_zoom }
 
 var frame = Viewport {}
 var pointers = gestures.Pointers.new()
+
+live outlook = Outlook {
+  camera: @frame.camera(),
+  trail_season: game.trail_season else game.wetland.season(),
+  shows_sites: tools.tool == :channel,
+  pointed: if tools.target is some(:route(id, _)) { id } else { none },
+}
 
 pub view WetlandMap() {
   task measure {
@@ -23,14 +37,17 @@ pub view WetlandMap() {
 
   <div class="map">
     <Picture
-      camera={@frame.camera()}
+      outlook={@outlook}
       on.pointerdown={@pointers.press(event)}
       on.pointermove={move(event)}
       on.pointerup={lift(event)}
       on.pointercancel={@pointers.cancel(event)}
+      on.pointerleave={if not event.touch { tools.point_at(none) }}
       on.wheel.prevent={@frame.follow(gestures.wheel(event, always_zooms: true))}
     />
     <Labels viewport={@frame}/>
+    <Sites/>
+    <Hint/>
     <Buttons
       can_zoom_in={@frame.zoom.scale < closest_zoom}
       can_zoom_out={@frame.zoom.scale > 1}
@@ -39,11 +56,32 @@ pub view WetlandMap() {
   </div>
 }
 
-fn move(event: PointerEvent) {
-  if @pointers.move(event) is some(motion) { @frame.follow(motion) }
+// A button on each route, for those who use a keyboard or a screen reader.
+view Sites() {
+  for id in 0..route_count {
+    at = @frame.to_screen(curves[id].point(0.5))
+    <button
+      class="site plain"
+      aria-label="{tools.tool.title}: {routes[id].title()}"
+      style.left="{at.x}px"
+      style.top="{at.y}px"
+      on.focus={tools.point_at(:route(id, 0.5))}
+      on.blur={tools.point_at(none)}
+      on.click={tools.use_on(id, 0.5)}
+    ></button>
+  }
 }
 
-fn lift(event: PointerEvent) { @pointers.lift(event) }
+fn move(event: PointerEvent) {
+  if @pointers.move(event) is some(motion) { @frame.follow(motion) }
+  tools.point_at(advice.target_at(@frame.to_map(event.x, event.y)))
+}
+
+fn lift(event: PointerEvent) {
+  if not @pointers.lift(event) { return }
+  tools.point_at(advice.target_at(@frame.to_map(event.x, event.y)))
+  if tools.target is some(:route(id, along)) { tools.use_on(id, along) }
+}
 
 fn zoom_by(scale: F64) {
   @frame.follow(Motion { x: @frame.width / 2, y: @frame.height / 2, scale })

@@ -2,7 +2,6 @@
 import browser
 import gpu
 import graphics
-import shading { Camera2d }
 import ../draw/scene { Outlook, Scene }
 import ./game
 
@@ -22,7 +21,7 @@ task find_gpu {
   }
 }
 
-pub view Picture(camera: Camera2d, ...canvas) {
+pub view Picture(outlook: Outlook, ...canvas) {
   task paint {
     run while @has_gpu == true and @screen is some(canvas)
 
@@ -30,8 +29,7 @@ pub view Picture(camera: Camera2d, ...canvas) {
     loop {
       _ = await Window.next_frame()
       graphics.resize_to_display(canvas, most_pixels: 2_500_000)
-      trail_season = game.trail_season else game.wetland.season()
-      scene.draw(canvas, game.wetland, Outlook { camera, trail_season })
+      scene.draw(canvas, game.wetland, outlook)
     }
   }
 

@@ -1,0 +1,31 @@
+// A caption over the sea, which says what's under the pointer and what a click would do.
+import ../rules/places { routes }
+import ./advice
+import ./game
+import ./tools { Tool }
+
+table prompt_for(tool: Tool) -> Str {
+  :channel => "Click a dotted line to cut a channel, or a creek to deepen it."
+  :wall    => "Click a channel to build a low wall across it."
+  :trap    => "Click a channel to set a trap, or a trap to change its weave."
+  :remove  => "Click a trap, a wall or a channel that was cut."
+}
+
+pub view Hint() {
+  <p class="hint">
+    match tools.target {
+      none => "{prompt_for(tools.tool)}"
+      some(:pond(pond)) => {
+        <b>"{pond.title}. "</b>
+        <span>{advice.about_pond(game.wetland, pond)}</span>
+      }
+      some(:route(id, along)) => {
+        <b>"{routes[id].title()}. "</b>
+        <span>{advice.about_route(game.wetland, id)}</span>
+        if tools.job_at(id, along) is some(job) {
+          <em>{advice.about_job(game.wetland, id, job)}</em>
+        }
+      }
+    }
+  </p>
+}
