@@ -1,5 +1,6 @@
 // Where all of the eels are.
 import ./game
+import ./sizes { Sizes }
 
 pub view Census() {
   live census = game.wetland.stock.census()
@@ -11,5 +12,6 @@ pub view Census() {
       <div><dt>"caught"</dt><dd>{@census.caught.with_commas()}</dd></div>
       <div><dt>"gone to sea"</dt><dd>{@census.gone_to_sea.with_commas()}</dd></div>
     </dl>
+    <Sizes/>
   </section>
 }
