@@ -4,6 +4,7 @@ import widgets/toasts
 import ./page/almanac { Almanac }
 import ./page/bar { Bar }
 import ./page/census { Census }
+import ./page/goals { Goals }
 import ./page/map { WetlandMap }
 import ./page/toolbox { Toolbox }
 
@@ -15,6 +16,7 @@ view Page() {
       <Almanac/>
       <Toolbox/>
       <Census/>
+      <Goals/>
     </aside>
     <toasts.ToastList/>
   </main>

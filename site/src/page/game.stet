@@ -1,4 +1,6 @@
 // The world that the page shows, and its clock. It runs with or without a GPU.
+import widgets/toasts
+import ../life/challenges { Challenge }
 import ../life/jobs { Job }
 import ../life/world { World }
 import ../rules/places { RouteId }
@@ -12,6 +14,7 @@ pub table Pace | title: Str | speed: F64 {
 
 pub var wetland = World.for_class()
 pub var pace = Pace.usual
+pub var challenges_met = Set<Challenge>()
 
 // The season whose trails are drawn, or none for whichever it is now.
 pub var trail_season: Season? = none
@@ -29,5 +32,14 @@ task keep_time {
     now = await Window.next_frame()
     @wetland.advance(F32(min(now - last_frame, longest_frame_ms) / 1000 * @pace.speed))
     last_frame = now
+    tick_off_challenges()
+  }
+}
+
+fn tick_off_challenges() {
+  for challenge in Challenge.all {
+    if @challenges_met.has(challenge) or not challenge.is_met(@wetland) { continue }
+    @challenges_met.add(challenge)
+    toasts.show("Challenge met! {challenge.title}", kind: :success)
   }
 }

@@ -1,0 +1,43 @@
+// Things for a class to try, from the easiest to the hardest.
+import ../rules/places { route_between }
+import ../rules/water
+import ./world { World }
+import ./yearbook { Tally, enough_spawners }
+
+pub table Challenge | title: Str {
+  new_pond          | "Lead 100 eels into Moon Pond."
+  good_catch        | "Take 300 kg in a year, with no young eels."
+  all_linked        | "Reach low water with no pond cut off."
+  detour            | "Wall off Tea-tree Lagoon from the sea for a whole Rains, and get 200 silver eels out another way."
+  drought           | "Reach a drought's low water with no pond cut off."
+  lasting           | "For three years running, take 450 kg and no young, while 300 silver eels reach the sea."
+}
+
+pub fn Challenge.is_met(self, world: World) -> Bool {
+  years = world.past_years
+  match self {
+    :new_pond => world.waterways.at(:moon).eels >= 100
+    :good_catch => years.any(year => takes_only_adults(year, 300))
+    :all_linked => is_linked_at_low_water(world)
+    :detour => has_detoured(world)
+    :drought => water.weather_in(world.year_number()) == :drought and is_linked_at_low_water(world)
+    :lasting => years.size >= 3
+      and years[years.size - 3..].all(
+        year => takes_only_adults(year, 450) and year.spawners >= enough_spawners
+      )
+  }
+}
+
+fn takes_only_adults(year: Tally, kilograms: Int) -> Bool {
+  year.kilograms() >= kilograms and year.young_taken == 0
+}
+
+fn is_linked_at_low_water(world: World) -> Bool {
+  is_low_water = world.season() == :dry and world.level() == world.year().low
+  is_low_water and world.works.cut_off_at(world.level()).is_empty()
+}
+
+fn has_detoured(world: World) -> Bool {
+  by_lagoon = world.traffic.during(:rains)[route_between(:lagoon, :sea)].down
+  world.season() != :rains and by_lagoon == 0 and world.this_year.spawners >= 200
+}
