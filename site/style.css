@@ -39,6 +39,8 @@
 .chart { width: 100%; font-size: 10px; }
 .chart text { fill: #b3c4c9; }
 
+dialog.records { width: 900px; }
+dialog.about { width: 620px; }
 .toasts { --toasts-inset: 70px auto auto 16px; }
 
 @media (max-width: 760px) {

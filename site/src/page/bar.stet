@@ -1,9 +1,15 @@
 // The bar along the top, with the controls for time and trails.
 import icons { Icon }
+import widgets/dialog
 import ../rules/water { Season }
+import ./about { About }
 import ./game { Pace }
+import ./records { Records }
 
 pub view Bar() {
+  var shows_records = false
+  var shows_about = false
+
   <header class="bar">
     <hgroup>
       <h1>"Channels for Eels"</h1>
@@ -13,7 +19,29 @@ pub view Bar() {
     </hgroup>
     <TrailPicker/>
     <PacePicker/>
+    <div>
+      <button class="small ghost" on.click={@shows_records = true}>"Yearbook"</button>
+      <button class="small ghost" on.click={@shows_about = true}>"About"</button>
+      <button class="small ghost" on.click={start_again()}>"Start again"</button>
+    </div>
   </header>
+  if @shows_records { <Records on.close={@shows_records = false}/> }
+  if @shows_about { <About on.close={@shows_about = false}/> }
+  <dialog.ConfirmDialog/>
+}
+
+action start_again() {
+  skip if running
+
+  detail = "Your works, your yearbook and your challenges will be lost."
+  if await dialog.confirm(
+    "Go back to year 1?",
+    detail: detail,
+    accept: "Clear the wetland",
+    is_destructive: true,
+  ) {
+    game.start_again()
+  }
 }
 
 view TrailPicker() {

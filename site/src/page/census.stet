@@ -4,6 +4,7 @@ import ./sizes { Sizes }
 
 pub view Census() {
   live census = game.wetland.stock.census()
+  live tally = game.wetland.this_year
 
   <section>
     <h2>"{@census.entered.with_commas()} eels have entered"</h2>
@@ -12,6 +13,7 @@ pub view Census() {
       <div><dt>"caught"</dt><dd>{@census.caught.with_commas()}</dd></div>
       <div><dt>"gone to sea"</dt><dd>{@census.gone_to_sea.with_commas()}</dd></div>
     </dl>
+    <p>"This year: {@tally.kilograms()} kg taken, {@tally.spawners.with_noun("silver eel", "silver eels")} to sea."</p>
     <Sizes/>
   </section>
 }

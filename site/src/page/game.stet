@@ -23,6 +23,10 @@ pub fn work(id: RouteId, job: Job) { @wetland.work(id, job) }
 pub fn set_pace(chosen: Pace) { @pace = chosen }
 pub fn show_trails(season: Season?) { @trail_season = season }
 
+pub fn start_again() {
+  (@wetland, @challenges_met, @trail_season) = (World.for_class(), Set(), none)
+}
+
 // A hidden tab gets no frames, so the gap between two is limited.
 const longest_frame_ms = 250.0
 

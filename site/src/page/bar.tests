@@ -1,0 +1,32 @@
+import test_tabs { css, open_tab, wait }
+
+with test_tabs
+
+test "the page credits the Gunditjmara, and says that the wetland is invented" {
+  set_time_limit(2m)
+  tab = open_tab("/")
+  expect tab.has_text(css(".bar"), "ancient eel farming of the Gunditjmara people of Australia")
+  tab.click("About")
+  expect tab.is_visible("With credit to the Gunditjmara people")
+  expect tab.has_text(css("dialog"), "the wetland here is invented")
+}
+
+test "the yearbook agrees with the census, and starting again clears them" {
+  set_time_limit(4m)
+  tab = open_tab("/")
+  tab.set_frame_rate(4)
+
+  // This stops on day 140, just after the trap was emptied.
+  wait(31.25s)
+  tab.click("Pause")
+  [_, caught, at_sea] = tab.texts(css(".fates dd")) else panic("there are three fates")
+  tab.click("Yearbook")
+  cells = tab.texts(css("tbody td"))
+  expect cells[..6] == ["1", "45", "720", at_sea, caught, "0"]
+  tab.click("Close")
+  expect tab.is_visible("This year: {cells[6]} kg taken, {at_sea} silver eels to sea.")
+
+  tab.click("Start again")
+  tab.click("Clear the wetland")
+  expect tab.is_visible("2,475 eels have entered")
+}

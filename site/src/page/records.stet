@@ -1,0 +1,48 @@
+// The yearbook, as a table for a class to compare one year with another.
+import extra/data_table
+import fields
+import widgets/dialog
+import ../life/world { World, lifting_days }
+import ../life/yearbook { enough_spawners }
+import ../rules/water
+import ./game
+
+data Line { year: Int, low: Int, arrived: Int, spawners: Int, taken: Int, young: Int, kilograms: Int }
+Line is fields.Fields
+
+fn lines_of(world: World) -> List<Line> {
+  tallies = world.past_years + [world.this_year]
+  List.filled_by(tallies.size, index => Line {
+    year: index + 1,
+    low: water.weather_in(index).low,
+    arrived: tallies[index].arrived,
+    spawners: tallies[index].spawners,
+    taken: tallies[index].taken,
+    young: tallies[index].young_taken,
+    kilograms: tallies[index].kilograms(),
+  })
+}
+
+pub view Records(on.close) {
+  live columns = [
+    data_table.column("year", "Year"),
+    data_table.column("low", "Low water (cm)", numeric: true),
+    data_table.column("arrived", "Young arrived", numeric: true),
+    data_table.column("spawners", "Silver to sea", numeric: true),
+    data_table.column("taken", "Eels taken", numeric: true),
+    data_table.column("young", "Young taken", numeric: true),
+    data_table.column("kilograms", "Catch (kg)", numeric: true),
+  ]
+  live lines = lines_of(game.wetland)
+  live table = data_table.table(@lines, line => "{line.year}", @columns, is_paged: false)
+
+  <dialog.Dialog class="records" aria-label="Yearbook" on.close={on.close()}>
+    <h2>"Yearbook"</h2>
+    <p>
+      "The last line is this year so far. The traps are emptied every {lifting_days} days. "
+      "If fewer than {enough_spawners} silver eels reach the sea, fewer young arrive the next year."
+    </p>
+    <data_table.Table table={@table} label="Years" style.max-height="55vh"/>
+    <footer><button on.click={on.close()}>"Close"</button></footer>
+  </dialog.Dialog>
+}
