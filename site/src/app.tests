@@ -2,6 +2,7 @@
 import shading { Vec2, vec2 }
 import test_tabs { BrowserTab, TestColor, css, open_blank_tab, open_tab, role, wait }
 import ./draw/marks
+import ./draw/plants
 import ./life/shapes { basin_of, curves, map_size, sill_along, trap_along }
 import ./rules/places { Place, route_between }
 
@@ -45,7 +46,8 @@ fn is_water(color: TestColor) -> Bool { color.b > color.r + 15 }
 fn is_green(color: TestColor) -> Bool { color.g > color.r and color.g > color.b + 15 }
 fn is_earth(color: TestColor) -> Bool { color.r > color.g > color.b }
 
-const meadow: Vec2 = vec2(98, 118)
+// No tree grows beside a route.
+const meadow: Vec2 = curves[route_between(:sedge, :sea)].point(0.45, 3)
 
 test "a high creek runs in the flood and empties in the dry, while the grass turns to straw" {
   set_time_limit(8m)
@@ -221,4 +223,12 @@ test "the keyboard can work on a route, and is told why a job is refused" {
   tab.click("Channel")
   tab.press_in("Channel: Moon Pond to Heron Pool", "enter")
   expect tab.is_visible("65 loads of stone left")
+}
+
+test "the scenery is drawn" {
+  set_time_limit(8m)
+  tab = open_with_gpu()
+  tree = plants.trees().last_where(tree => 10 < tree.at.x < 190 and tree.at.y > 10)
+    else panic("no trees")
+  expect colors_around(tab, tree.at, 2).count(color => color.r < 50 and color.g < 80) > 10
 }

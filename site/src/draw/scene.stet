@@ -11,6 +11,7 @@ import ./baskets
 import ./eels { Figure }
 import ./guides
 import ./marks
+import ./plants { Plants }
 import ./relief { Ground }
 import ./sky { Sky }
 import ./stones
@@ -25,6 +26,7 @@ data Survey { camera: Camera2d, width: g.Extent, height: g.Extent, channels: Lis
 
 // The rules move the water once a day, and `level` follows them smoothly.
 pub type Scene {
+  plants: Plants,
   relief: g.Texture? = none,
   survey: Survey? = none,
   trails: Trails = Trails(),
@@ -32,7 +34,7 @@ pub type Scene {
   seconds: F64 = -1,
 }
 
-pub fn Scene.new() -> Scene { Scene {} }
+pub fn Scene.new() -> Scene { Scene { plants: Plants() } }
 
 pub fn Scene.draw(edit self, canvas: HTMLCanvasElement, world: World, outlook: Outlook) {
   camera = outlook.camera
@@ -56,6 +58,7 @@ pub fn Scene.draw(edit self, canvas: HTMLCanvasElement, world: World, outlook: O
     stones.draw(edit pass, stones.of_works(world), sky)
     eels.draw(edit pass, world.stock.swimming.map(Figure.of), sky)
     baskets.draw(edit pass, world.stock, sky)
+    @plants.draw(edit pass, sky)
     guides.draw(edit pass, world.works, outlook.shows_sites, outlook.pointed, sky)
     marks.draw(edit pass, world.works.marked_in(world.year()), sky)
   })

@@ -5,6 +5,7 @@ import shading { Vec2, direction, sin, vec2 }
 import ../rules/places { Place, route_count, routes }
 
 pub const map_size: Vec2 = vec2(204, 146)
+pub const camp_at: Vec2 = vec2(98, 115)
 
 // A pond's hollow. `phase` gives each one its own lobes.
 pub data Basin { center: Vec2, radius: F32, phase: F32 }

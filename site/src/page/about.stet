@@ -15,7 +15,10 @@ pub view About(on.close) {
     </p>
     <h3>"A year in this wetland"</h3>
     <ul>
-      <li><b>"Rains. "</b>"The water rises, and silver eels take the open way to the sea that has the fewest channels."</li>
+      <li>
+        <b>"Rains. "</b>
+        "The water rises, and silver eels take the open way to the sea that has the fewest channels."
+      </li>
       <li><b>"Flood. "</b>"Young eels come in from the sea and spread inland."</li>
       <li><b>"Ebb. "</b>"The high channels close, and large eels drift downstream."</li>
       <li><b>"Dry. "</b>"Eels in a pond that's cut off survive, but grow slowly."</li>

@@ -13,7 +13,9 @@ pub view Census() {
       <div><dt>"caught"</dt><dd>{@census.caught.with_commas()}</dd></div>
       <div><dt>"gone to sea"</dt><dd>{@census.gone_to_sea.with_commas()}</dd></div>
     </dl>
-    <p>"This year: {@tally.kilograms()} kg taken, {@tally.spawners.with_noun("silver eel", "silver eels")} to sea."</p>
+    <p>
+      "This year: {@tally.kilograms()} kg taken, {@tally.spawners.with_noun("silver eel", "silver eels")} to sea."
+    </p>
     <Sizes/>
   </section>
 }

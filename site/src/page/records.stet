@@ -1,13 +1,22 @@
 // The yearbook, as a table for a class to compare one year with another.
-import extra/data_table
 import fields
+import extra/data_table
 import widgets/dialog
 import ../life/world { World, lifting_days }
 import ../life/yearbook { enough_spawners }
 import ../rules/water
 import ./game
 
-data Line { year: Int, low: Int, arrived: Int, spawners: Int, taken: Int, young: Int, kilograms: Int }
+data Line {
+  year: Int,
+  low: Int,
+  arrived: Int,
+  spawners: Int,
+  taken: Int,
+  young: Int,
+  kilograms: Int,
+}
+
 Line is fields.Fields
 
 fn lines_of(world: World) -> List<Line> {
