@@ -1,8 +1,10 @@
 // These tests open the page in a tab that has a GPU, and look at the picture.
 import shading { Vec2, vec2 }
 import test_tabs { BrowserTab, TestColor, css, open_blank_tab, open_tab, role, wait }
+import ./draw/camp
 import ./draw/marks
 import ./draw/plants
+import ./draw/swans
 import ./life/shapes { basin_of, curves, map_size, sill_along, trap_along }
 import ./rules/places { Place, route_between }
 
@@ -231,4 +233,8 @@ test "the scenery is drawn" {
   tree = plants.trees().last_where(tree => 10 < tree.at.x < 190 and tree.at.y > 10)
     else panic("no trees")
   expect colors_around(tab, tree.at, 2).count(color => color.r < 50 and color.g < 80) > 10
+  expect is_earth(color_of(tab, camp.huts[0])) and color_of(tab, shapes.camp_at).r > 240
+
+  // The page opens about 16 seconds into the world, with the water at 1.33 metres.
+  expect swans.flock(16, 1.33).all(swan => color_of(tab, swan.at).b < 60)
 }

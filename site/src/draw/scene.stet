@@ -8,6 +8,7 @@ import ../rules/places { RouteId }
 import ../rules/water { Season }
 import ../rules/works { Channel }
 import ./baskets
+import ./camp
 import ./eels { Figure }
 import ./guides
 import ./marks
@@ -15,6 +16,7 @@ import ./plants { Plants }
 import ./relief { Ground }
 import ./sky { Sky }
 import ./stones
+import ./swans
 import ./terrain
 import ./trails { Trails }
 
@@ -58,7 +60,9 @@ pub fn Scene.draw(edit self, canvas: HTMLCanvasElement, world: World, outlook: O
     stones.draw(edit pass, stones.of_works(world), sky)
     eels.draw(edit pass, world.stock.swimming.map(Figure.of), sky)
     baskets.draw(edit pass, world.stock, sky)
+    swans.draw(edit pass, sky)
     @plants.draw(edit pass, sky)
+    camp.draw(edit pass, world.this_year.kilograms(), sky)
     guides.draw(edit pass, world.works, outlook.shows_sites, outlook.pointed, sky)
     marks.draw(edit pass, world.works.marked_in(world.year()), sky)
   })
