@@ -13,15 +13,15 @@ import ./eels { Figure }
 import ./guides
 import ./marks
 import ./plants { Plants }
-import ./relief { Ground }
+import ./relief
 import ./sky { Sky }
 import ./stones
 import ./swans
 import ./terrain
 import ./trails { Trails }
 
-// What the viewer has chosen to see.
-pub data Outlook { camera: Camera2d, trail_season: Season, shows_sites: Bool, pointed: RouteId? }
+// What the viewer has chosen to see. With no `trail_season`, the trails are those of this one.
+pub data Outlook { camera: Camera2d, trail_season: Season?, shows_sites: Bool, pointed: RouteId? }
 
 // All that the relief depends on.
 data Survey { camera: Camera2d, width: g.Extent, height: g.Extent, channels: List<Channel> }
@@ -39,10 +39,11 @@ pub type Scene {
 pub fn Scene.new() -> Scene { Scene { plants: Plants() } }
 
 pub fn Scene.draw(edit self, canvas: HTMLCanvasElement, world: World, outlook: Outlook) {
-  camera = outlook.camera
   @follow_water(world)
-  @trails.follow(world.traffic.during(outlook.trail_season), 0.15)
+  @trails.follow(world.traffic.during(outlook.trail_season else world.season()), 0.15)
+
   var frame = g.Frame.new(canvas)
+  camera = outlook.camera
   sky = Sky.over(world, @level, camera.size.y / F32(frame.height))
   ground = @relief_for(
     Survey { camera, width: frame.width, height: frame.height, channels: world.works.channels },
@@ -51,21 +52,22 @@ pub fn Scene.draw(edit self, canvas: HTMLCanvasElement, world: World, outlook: O
 
   frame.render_to_screen(black, (edit pass) => {
     pass.camera = camera
-    pass.fill(pixel => {
-      texel = ground.load(pixel.column(), pixel.row())
-      terrain.color_at(pixel.position_2d(), Ground.from_texel(texel), sky)
-    })
-
-    @trails.draw(edit pass, sky)
-    stones.draw(edit pass, stones.of_works(world), sky)
-    eels.draw(edit pass, world.stock.swimming.map(Figure.of), sky)
-    baskets.draw(edit pass, world.stock, sky)
-    swans.draw(edit pass, sky)
-    @plants.draw(edit pass, sky)
-    camp.draw(edit pass, world.this_year.kilograms(), sky)
+    terrain.draw(edit pass, ground, sky)
+    @draw_wetland(edit pass, world, sky)
+    if outlook.trail_season is not none { @trails.draw_by_night(edit pass, sky) }
     guides.draw(edit pass, world.works, outlook.shows_sites, outlook.pointed, sky)
     marks.draw(edit pass, world.works.marked_in(world.year()), sky)
   })
+}
+
+fn Scene.draw_wetland(self, edit pass: g.RenderPass, world: World, sky: Sky) {
+  @trails.draw(edit pass, sky)
+  stones.draw(edit pass, stones.of_works(world), sky)
+  eels.draw(edit pass, world.stock.swimming.map(Figure.of), sky)
+  baskets.draw(edit pass, world.stock, sky)
+  swans.draw(edit pass, sky)
+  @plants.draw(edit pass, sky)
+  camp.draw(edit pass, world.this_year.kilograms(), sky)
 }
 
 fn Scene.follow_water(edit self, world: World) {

@@ -1,4 +1,5 @@
 // The colors of the land and the water.
+import graphics as g
 import shading { Rgb, Vec2, abs, exp, floor, fract, noise, rgb, sin, smoothstep, vec2 }
 import ../life/shapes
 import ./relief { Ground }
@@ -6,7 +7,14 @@ import ./sky { Sky }
 
 const foam = rgb(0.75, 0.85, 0.82)
 
-pub fn color_at(at: Vec2, ground: Ground, sky: Sky) -> Rgb {
+pub fn draw(edit pass: g.RenderPass, ground: g.Texture, sky: Sky) {
+  pass.fill(pixel => {
+    texel = ground.load(pixel.column(), pixel.row())
+    color_at(pixel.position_2d(), Ground.from_texel(texel), sky)
+  })
+}
+
+fn color_at(at: Vec2, ground: Ground, sky: Sky) -> Rgb {
   depth = sky.level - ground.height
   land = land_color(at, ground, sky)
   color = if depth > 0 {

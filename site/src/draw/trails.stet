@@ -2,13 +2,14 @@
 // way that its eels went.
 import gpu
 import graphics as g
-import shading { Rgba, Vec2, abs, fract, rgb, saturate, sin, smoothstep, sqrt }
+import shading { Vec2, abs, fract, rgb, saturate, sin, smoothstep, sqrt }
 import ../life/shapes { Curve, curves }
 import ../life/swimming
 import ../life/traffic { Crossings }
 import ./sky { Sky }
 
 const most_threads = 8
+const silver = rgb(0.8, 0.86, 1)
 
 // `down` and `up` count threads. They're fractions, so that a thread can fade in and out.
 data Braid { curve: Curve, down: F32 = 0, up: F32 = 0 }
@@ -27,26 +28,33 @@ pub fn Trails.follow(edit self, crossings: [Crossings], share: F32) {
 
 fn threads_for(eels: Int) -> F32 { sqrt(F32(eels)) * 0.5 }
 
-pub fn Trails.draw(self, edit pass: g.RenderPass, sky: Sky) {
+// By day they're faint, so as not to hide the eels.
+pub fn Trails.draw(self, edit pass: g.RenderPass, sky: Sky, strength: F32 = 0.55) {
   pass.draw_quads(
     gpu.Buffer.of(@braids.filter(braid => braid.down + braid.up > 0.01)),
     :alpha,
     braid => braid.curve.quad(),
-    (pixel, braid) => braid.color_at(pixel.position_2d(), sky),
+    (pixel, braid) => silver.with_alpha(braid.cover_at(pixel.position_2d(), sky) * strength),
   )
 }
 
-fn Braid.color_at(self, at: Vec2, sky: Sky) -> Rgba {
+// Darkens all that has been drawn so far, so that the trails stand out.
+pub fn Trails.draw_by_night(self, edit pass: g.RenderPass, sky: Sky) {
+  pass.fill_with_alpha(:multiply, _ => rgb(0.1, 0.14, 0.26).opaque())
+  @draw(edit pass, sky, strength: 1)
+}
+
+fn Braid.cover_at(self, at: Vec2, sky: Sky) -> F32 {
   (along, aside) = @curve.straighten(at)
-  var silver: F32 = 0
+  var cover: F32 = 0
   for k in 0..2 * most_threads {
     (threads, way) = if k % 2 == 0 { (@down, along) } else { (@up, 1 - along) }
     quirk = F32(k) * 0.2113
     line = swimming.lane(quirk, along) * 1.3 + sin(along * 11 + F32(k) * 2.4) * 0.45
     gleam = fract(way * 1.3 - sky.time * 0.3 + quirk * 5).powi(3)
-    silver += sky.cover(0.035 - abs(aside - line)) * saturate(threads - F32(k / 2))
+    cover += sky.cover(0.06 - abs(aside - line)) * saturate(threads - F32(k / 2))
       * (0.3 + gleam * 0.9)
   }
 
-  rgb(0.8, 0.86, 1).with_alpha(saturate(silver) * smoothstep(0.56, 0.36, abs(along - 0.5)))
+  saturate(cover) * smoothstep(0.56, 0.36, abs(along - 0.5))
 }

@@ -18,7 +18,7 @@ var pointers = gestures.Pointers.new()
 
 live outlook = Outlook {
   camera: @frame.camera(),
-  trail_season: game.trail_season else game.wetland.season(),
+  trail_season: game.trail_season,
   shows_sites: tools.tool == :channel,
   pointed: if tools.target is some(:route(id, _)) { id } else { none },
 }
