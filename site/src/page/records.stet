@@ -34,9 +34,9 @@ fn lines_of(world: World) -> List<Line> {
 
 pub view Records(on.close) {
   live columns = [
-    data_table.column("year", "Year"),
-    data_table.column("low", "Low water (cm)", numeric: true),
-    data_table.column("arrived", "Young arrived", numeric: true),
+    data_table.column("year", "Year", width: 70),
+    data_table.column("low", "Low water (cm)", width: 150, numeric: true),
+    data_table.column("arrived", "Young arrived", width: 140, numeric: true),
     data_table.column("spawners", "Silver to sea", numeric: true),
     data_table.column("taken", "Eels taken", numeric: true),
     data_table.column("young", "Young taken", numeric: true),
@@ -48,7 +48,7 @@ pub view Records(on.close) {
   <dialog.Dialog class="records" aria-label="Yearbook" on.close={on.close()}>
     <h2>"Yearbook"</h2>
     <p>
-      "The last line is this year so far. The traps are emptied every {lifting_days} days. "
+      "The latest year isn't over yet. The traps are emptied every {lifting_days} days. "
       "If fewer than {enough_spawners} silver eels reach the sea, fewer young arrive the next year."
     </p>
     <data_table.Table table={@table} label="Years" style.max-height="55vh"/>
