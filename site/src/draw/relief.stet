@@ -27,7 +27,7 @@ pub fn draw(edit pass: g.RenderPass, camera: Camera2d, channels: [Channel], pixe
     rock = smoothstep(2.75, 3.2, natural + (noise(at * 0.5) - 0.5) * 0.5)
     var height = natural + rock * boulders(at)
     roughness = noise(at * 0.45)
-    for ditch in ditches.items() { height = soft_min(height, ditch.height_at(at, roughness)) }
+    for ditch in ditches.items() { height = ditch.carve(at, height, roughness) }
 
     slope = pixel.derivative(_ => height) / pixel_size
     sunward = shading.tanh(slope.dot(vec2(0.8, 1.1)))
@@ -66,18 +66,19 @@ pub fn natural_height(at: Vec2, basins: [Basin]) -> F32 {
   2 + hills * (1 - exp((2 - hollow) * 0.6))
 }
 
-// The bed is level through the middle of the channel, and slopes away to the ponds at its ends.
-fn Ditch.height_at(self, at: Vec2, roughness: F32) -> F32 {
+// The ground's height once the channel is cut. Its bed is level through the middle, and slopes away
+// to the ponds at its ends. Only the banks and those slopes are rounded, so the sill stays true.
+fn Ditch.carve(self, at: Vec2, ground: F32, roughness: F32) -> F32 {
   (along, distance) = @curve.locate(at)
   bank = max(distance - 0.9, 0)
-  @bed - smoothstep(0.12, 0.45, abs(along - 0.5)) * 0.5 + bank * bank * (0.4 + roughness * 0.5)
+  dip = smoothstep(0.12, 0.45, abs(along - 0.5)) * 0.5
+  soft_min(ground, @bed - dip + bank * bank * (0.4 + roughness * 0.5), saturate(bank + dip * 4))
 }
 
-// The lower of two heights, with the crease between them rounded off. Ground at the height of a
-// sill is only rounded where a pond's bank comes down to it.
-fn soft_min(a: F32, b: F32) -> F32 {
+// The lower of two heights, with the crease between them rounded off.
+fn soft_min(a: F32, b: F32, softness: F32) -> F32 {
   closeness = saturate(1 - abs(a - b) / 0.5)
-  min(a, b) - closeness * closeness * 0.125
+  min(a, b) - closeness * closeness * 0.125 * softness
 }
 
 // Each square of a grid has one boulder, somewhere inside it.
