@@ -2,7 +2,7 @@
 // to another through these methods, so none is lost or counted twice, whatever they do.
 import ./eel { Eel }
 import ./places { RouteId }
-import ./trap { Trap, Weave }
+import ./trap { Trap, Weave, capacity }
 
 // `at_camp` counts the eels that have been lifted out of the baskets and carried home.
 pub type Stock {
@@ -24,6 +24,8 @@ pub data Census { entered: Int, swimming: Int, caught: Int, gone_to_sea: Int }
 // The four numbers that the page shows.
 pub fn Stock.census(self) -> Census {
   claim result.entered == result.swimming + result.caught + result.gone_to_sea
+  claim result.entered == @entered and result.swimming == @swimming.size
+  claim result.gone_to_sea == @gone_to_sea
 
   caught = @traps.values().sum(trap => trap.held.size) + @at_camp
   Census { entered: @entered, swimming: @swimming.size, caught, gone_to_sea: @gone_to_sea }
@@ -53,6 +55,11 @@ pub fn Stock.go_to_sea(edit self, index: Size) {
 // Returns true if there's a trap on the route, and it holds the eel.
 pub fn Stock.meet_trap(edit self, index: Size, route: RouteId) -> Bool {
   require index < @swimming.size
+  spec thickness = old @swimming[index].thickness()
+  claim result
+    == ((old @traps).get(route) is some(basket)
+      and thickness >= basket.weave
+      and basket.held.size < capacity)
   claim @swimming.size == old @swimming.size - (if result { 1 } else { 0 })
   claim @gone_to_sea == old @gone_to_sea and @entered == old @entered
 

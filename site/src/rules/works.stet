@@ -64,7 +64,16 @@ pub fn Works.cut_off_at(self, level: Height) -> List<Place> {
 }
 
 // The ponds that the map marks, because they'll be cut off before the next rain.
-pub fn Works.marked_in(self, year: Year) -> List<Place> { @cut_off_at(year.low) }
+pub fn Works.marked_in(self, year: Year) -> List<Place> {
+  // A pond is marked as cut off only if every exit lies above the coming low water.
+  claim every pond in result {
+    every id in 0..route_count {
+      if routes[id].from == pond or routes[id].to == pond { lies_above(@channels[id], year.low) }
+    }
+  }
+
+  @cut_off_at(year.low)
+}
 
 // Nobody is misled by the marks. A marked pond really has no way out on the last day before the
 // rain, and one that isn't marked has a way out on every day after the rains.
