@@ -1,52 +1,17 @@
-// These tests open the page in a tab that has a GPU, and look at the picture.
+// These tests work on the map. Most open it in a tab that has a GPU, and look at the picture.
 import shading { Vec2, vec2 }
-import test_tabs { BrowserTab, TestColor, css, open_blank_tab, open_tab, role, wait }
+import test_tabs { css, open_tab, role, wait }
 import ./draw/camp
-import ./draw/marks
 import ./draw/plants
 import ./draw/swans
-import ./life/shapes { basin_of, curves, map_size, sill_along, trap_along }
-import ./rules/places { Place, route_between }
+import ./life/shapes { basin_of, curves, sill_along, trap_along }
+import ./looking {
+  click_on, color_of, colors_around, is_basalt, is_chalk, is_earth, is_gold, is_green, is_mint,
+  is_orange, is_ringed, is_silver, is_water, open_with_gpu, skip,
+}
+import ./rules/places { route_between }
 
 with test_tabs
-
-fn open_with_gpu() -> BrowserTab {
-  tab = open_blank_tab()
-  tab.add_gpu()
-  tab.resize(1100, 700)
-  tab.set_frame_rate(4)
-  tab.visit("/")
-  wait(500ms)
-  tab
-}
-
-// Runs the world on at six times its pace without drawing, which is slow in a test. Then it pauses,
-// and draws two frames.
-fn skip(tab: BrowserTab, time: Duration) {
-  tab.set_gpu_drawing(false)
-  tab.click("Fast")
-  wait(time / 6)
-  tab.click("Pause")
-  tab.set_gpu_drawing(true)
-  wait(500ms)
-}
-
-// This is worked out apart from the page's own camera, so as to check it.
-fn pixel_of(tab: BrowserTab, at: Vec2) -> (F64, F64) {
-  box = tab.bounding_box(css("canvas"))
-  scale = min(box.width / F64(map_size.x), box.height / F64(map_size.y))
-  away = (at - map_size / 2).to_f64() * scale
-  (box.width / 2 + away.x, box.height / 2 + away.y)
-}
-
-fn color_of(tab: BrowserTab, at: Vec2) -> TestColor {
-  (x, y) = pixel_of(tab, at)
-  tab.color_at(css("canvas"), x, y)
-}
-
-fn is_water(color: TestColor) -> Bool { color.b > color.r + 15 }
-fn is_green(color: TestColor) -> Bool { color.g > color.r and color.g > color.b + 15 }
-fn is_earth(color: TestColor) -> Bool { color.r > color.g > color.b }
 
 // No tree grows beside a route.
 const meadow: Vec2 = curves[route_between(:sedge, :sea)].point(0.45, 3)
@@ -78,23 +43,6 @@ test "a browser without WebGPU is told so" {
   expect open_tab("/").is_visible("This browser has no WebGPU, so it can't draw the wetland.")
 }
 
-// The colors at the points of a small grid.
-fn colors_around(tab: BrowserTab, at: Vec2, radius: F32) -> List<TestColor> {
-  (left, top) = pixel_of(tab, at - radius)
-  (right, bottom) = pixel_of(tab, at + radius)
-  List.filled_by(144, k => {
-    (across, down) = (F64(k % 12) / 11, F64(k / 12) / 11)
-    tab.color_at(css("canvas"), left + (right - left) * across, top + (bottom - top) * down)
-  })
-}
-
-fn is_gold(color: TestColor) -> Bool { color.r > 130 and color.r > color.b + 40 }
-fn is_silver(color: TestColor) -> Bool { color.r > 165 and color.b >= color.r }
-
-fn is_mint(color: TestColor) -> Bool {
-  color.g > 160 and color.g > color.r + 45 and color.g > color.b + 8
-}
-
 test "eels of each age show in a stocked pond, and none in the pond that has no channel" {
   set_time_limit(8m)
   tab = open_with_gpu()
@@ -102,10 +50,6 @@ test "eels of each age show in a stocked pond, and none in the pond that has no 
   expect swamp.any(is_gold) and swamp.any(is_silver) and swamp.any(is_mint)
   moon = colors_around(tab, basin_of(:moon).center, 4)
   expect not moon.any(color => is_gold(color) or is_silver(color) or is_mint(color))
-}
-
-fn is_basalt(color: TestColor) -> Bool {
-  color.g < 130 and -4 < color.g - color.r < 12 and color.b > color.g
 }
 
 test "the example channel, wall and trap are drawn where they stand" {
@@ -119,14 +63,6 @@ test "the example channel, wall and trap are drawn where they stand" {
     < colors_around(tab, walled.point(0.6), 0.7).sum(color => color.b - color.r) * 3 / 4
   expect colors_around(tab, trapped.point(trap_along), 1).count(is_gold) > 40
   expect colors_around(tab, plain.point(trap_along), 1).count(is_gold) < 20
-}
-
-fn is_orange(color: TestColor) -> Bool { color.r > 230 and color.g < 170 and color.b < 90 }
-
-fn is_ringed(tab: BrowserTab, pond: Place) -> Bool {
-  List
-    .filled_by(8, k => basin_of(pond).point(F32(k) * 0.13, marks.ring_share))
-    .any(at => is_orange(color_of(tab, at)))
 }
 
 test "just the ponds whose exits are all above this year's low water are ringed" {
@@ -165,16 +101,6 @@ test "zooming in enlarges the picture about its middle" {
   // The same pixels now show the swamp, where eels hide about half of the water.
   expect colors_around(tab, beside_swamp, 1).count(is_water) > 50
 }
-
-fn click_on(tab: BrowserTab, at: Vec2) {
-  (x, y) = pixel_of(tab, at)
-  tab.point_at(css("canvas"), x, y)
-  tab.pointer_down()
-  tab.pointer_up()
-  wait(500ms)
-}
-
-fn is_chalk(color: TestColor) -> Bool { color.r > 200 and color.g > 200 }
 
 test "a click on a dotted line cuts a channel, and the pond keeps its ring unless that's low" {
   set_time_limit(8m)
@@ -237,4 +163,20 @@ test "the scenery is drawn" {
 
   // The page opens about 16 seconds into the world, with the water at 1.33 metres.
   expect swans.flock(16, 1.33).all(swan => color_of(tab, swan.at).b < 60)
+}
+
+test "a finer weave is drawn closer" {
+  set_time_limit(8m)
+  tab = open_with_gpu()
+  tab.click("Pause")
+  tab.click("Trap")
+  site = curves[route_between(:reed, :swamp)].point(trap_along)
+  var strands = List<Int>()
+  for weave in ["50", "5"] {
+    tab.type("Weave", weave)
+    click_on(tab, site)
+    strands.push(colors_around(tab, site, 0.8).sum(color => color.r))
+  }
+
+  expect strands[1] > strands[0] * 5 / 4
 }
