@@ -1,6 +1,5 @@
 // Each pond's name, and in words what its ring means.
 import math { pi }
-import ../draw/marks
 import ../life/shapes
 import ../rules/places
 import ./game
@@ -12,7 +11,7 @@ pub view Labels(viewport: Viewport) {
 
   <ul class="labels" class.tiny={viewport.scale() < 3} aria-label="Ponds">
     for pond in places.ponds {
-      at = viewport.to_screen(shapes.basin_of(pond).point(-pi / 2, marks.ring_share))
+      at = viewport.to_screen(shapes.basin_of(pond).point(-pi / 2, 1.08))
       <li class.marked={@marked.has(pond)} style.left="{at.x}px" style.top="{at.y}px">
         <b>{pond.title}</b>
         if @marked.has(pond) {
