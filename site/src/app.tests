@@ -180,3 +180,29 @@ test "a finer weave is drawn closer" {
 
   expect strands[1] > strands[0] * 5 / 4
 }
+
+test "this season's trails show by day, and fade once it's over" {
+  set_time_limit(8m)
+  tab = open_with_gpu()
+  mouth = curves[route_between(:lagoon, :sea)].point(0.45)
+
+  // By the end of the flood the young have all come in, so only their trails are left in the creek.
+  skip(tab, 42s)
+  in_flood = colors_around(tab, mouth, 1).sum(color => color.r)
+  skip(tab, 60s)
+  expect in_flood > colors_around(tab, mouth, 1).sum(color => color.r) * 5 / 4
+}
+
+test "a basket shows its eels until it's emptied" {
+  set_time_limit(8m)
+  tab = open_with_gpu()
+  tab.click("Pause")
+  basket = curves[route_between(:swamp, :lagoon)].point(trap_along + 0.03)
+  expect colors_around(tab, basket, 0.7).any(is_silver)
+
+  // In the rains it fills again at once, so this waits for the dry.
+  skip(tab, 100.5s)
+  expect colors_around(tab, basket, 0.7).count(is_silver) == 0
+  tab.focus("Channel: Great Swamp to Tea-tree Lagoon")
+  expect tab.has_text(css(".hint"), "holds 0 of 24")
+}

@@ -29,3 +29,8 @@ test "when a channel closes, an eel only gets through if it's already over the s
   expect passed.has(:sill) == (reached == toward)
   expect journey(toward, 0).1 != toward
 }
+
+test "on every route, the fastest eel can't pass both the sill and the trap in one step" {
+  stride = 12 * pace(Eel { length: 600, quirk: 0.9999 / 91 }) * 0.125
+  expect curves.all(curve => curve.span() * (trap_along - sill_along) > stride)
+}
