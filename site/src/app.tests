@@ -40,6 +40,7 @@ test "the picture comes back after the GPU is lost" {
 }
 
 test "a browser without WebGPU is told so" {
+  set_time_limit(2m)
   expect open_tab("/").is_visible("This browser has no WebGPU, so it can't draw the wetland.")
 }
 

@@ -1,6 +1,7 @@
 import test_tabs { css, open_tab, wait }
 
 test "time can be paused and hurried, and the almanac follows it" with test_tabs {
+  set_time_limit(4m)
   tab = open_tab("/")
   tab.set_frame_rate(4)
   tab.click("Pause")

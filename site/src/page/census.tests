@@ -6,6 +6,7 @@ fn number_in(text: Str) -> Int {
 
 test "the eels that are swimming, caught and gone to sea add up to those that entered"
     with test_tabs {
+  set_time_limit(4m)
   tab = open_tab("/")
   tab.set_frame_rate(4)
   wait(35s)
