@@ -1,12 +1,24 @@
+// How many of the world's seconds pass in a frame, at 60 frames a second.
+const frame_on_play: F32 = 1.0 / 60.0
+
+// Like the page, this judges the challenges after each frame.
+fn play_frame(edit world: World, seconds: F32, edit met: Set<Challenge>) {
+  world.advance(seconds)
+  for challenge in Challenge.all {
+    if challenge.is_met(world) { met.add(challenge) }
+  }
+}
+
 fn met_in_six_years(edit world: World) -> Set<Challenge> {
   var met = Set<Challenge>()
-  for _ in 0..6 * 120 {
-    world.advance(1)
-    for challenge in Challenge.all {
-      if challenge.is_met(world) { met.add(challenge) }
-    }
-  }
+  for _ in 0..6 * 120 { play_frame(edit world, 1, edit met) }
+  met
+}
 
+// Plays until `year` has begun, counting from 1 as the page does.
+fn met_by_year(edit world: World, year: Int, frame: F32) -> Set<Challenge> {
+  var met = Set<Challenge>()
+  while world.year_number() + 1 < year { play_frame(edit world, frame, edit met) }
   met
 }
 
@@ -14,6 +26,12 @@ test "no challenge is met by just watching" {
   set_time_limit(120s)
   var world = World.for_class()
   expect met_in_six_years(edit world).size == 0
+}
+
+test "watching on Play until year 5 meets no challenge" {
+  set_time_limit(4m)
+  var world = World.for_class()
+  expect met_by_year(edit world, 5, frame_on_play) == Set()
 }
 
 test "every challenge can be met with the stone that there is" {
