@@ -1,5 +1,9 @@
+import random
+import ./world { with_past_years }
+
 // How many of the world's seconds pass in a frame, at 60 frames a second.
 const frame_on_play: F32 = 1.0 / 60.0
+const frame_on_fast: F32 = 6.0 / 60.0
 
 // Like the page, this judges the challenges after each frame.
 fn play_frame(edit world: World, seconds: F32, edit met: Set<Challenge>) {
@@ -32,6 +36,27 @@ test "watching on Play until year 5 meets no challenge" {
   set_time_limit(4m)
   var world = World.for_class()
   expect met_by_year(edit world, 5, frame_on_play) == Set()
+}
+
+// The eels' luck changes with the length of each frame, so no two classes see the same catches.
+// Here a frame takes from 7 to 250 ms, and the years include two droughts.
+test "at any pace and frame rate, watching meets no challenge, nor would a quarter more catch" {
+  set_time_limit(8m)
+  frame = each(frame_on_play, frame_on_fast)
+  var rng = random.new(each(0..3))
+  var world = World.for_class(), met = Set<Challenge>()
+  while world.year_number() < 14 {
+    play_frame(edit world, frame * F32(rng.between(7, 250)) * 60 / 1000, edit met)
+  }
+
+  expect met == Set()
+
+  var luckier = List<Tally>()
+  for year in world.past_years {
+    luckier.push(Tally { ..year, grams: year.grams * 5 / 4 })
+    expect Challenge.all.filter(challenge => challenge.is_met(with_past_years(world, luckier)))
+      == []
+  }
 }
 
 test "every challenge can be met with the stone that there is" {
