@@ -6,7 +6,7 @@ import ./yearbook { Tally, enough_spawners }
 
 pub table Challenge | title: Str {
   new_pond          | "Lead 100 eels into Moon Pond."
-  good_catch        | "Take 300 kg in a year, with no young eels."
+  good_catch        | "Take 600 kg in a year, with no young eels."
   all_linked        | "Reach low water with no pond cut off."
   detour            | "Wall off Tea-tree Lagoon from the sea for a whole Rains, and get 200 silver eels out another way."
   drought           | "Reach a drought's low water with no pond cut off."
@@ -17,7 +17,7 @@ pub fn Challenge.is_met(self, world: World) -> Bool {
   years = world.past_years
   match self {
     :new_pond => world.waterways.at(:moon).eels >= 100
-    :good_catch => years.any(year => takes_only_adults(year, 300))
+    :good_catch => years.any(year => takes_only_adults(year, 600))
     :all_linked => is_linked_at_low_water(world)
     :detour => has_detoured(world)
     :drought => water.weather_in(world.year_number()) == :drought and is_linked_at_low_water(world)

@@ -1,4 +1,5 @@
 import random
+import ../rules/trap { Weave }
 import ./world { with_past_years }
 
 // How many of the world's seconds pass in a frame, at 60 frames a second.
@@ -38,6 +39,13 @@ test "watching on Play until year 5 meets no challenge" {
   expect met_by_year(edit world, 5, frame_on_play) == Set()
 }
 
+test "watching on Fast until year 31 meets no challenge, though several years give over 300 kg" {
+  set_time_limit(4m)
+  var world = World.for_class()
+  expect met_by_year(edit world, 31, frame_on_fast) == Set()
+  expect world.past_years.count(year => year.kilograms() > 300) >= 3
+}
+
 // The eels' luck changes with the length of each frame, so no two classes see the same catches.
 // Here a frame takes from 7 to 250 ms, and the years include two droughts.
 test "at any pace and frame rate, watching meets no challenge, nor would a quarter more catch" {
@@ -57,6 +65,51 @@ test "at any pace and frame rate, watching meets no challenge, nor would a quart
     expect Challenge.all.filter(challenge => challenge.is_met(with_past_years(world, luckier)))
       == []
   }
+}
+
+fn trapped_in_six_creeks(weave: Weave) -> World {
+  var world = World.for_class()
+  creeks = [
+    route_between(:lagoon, :sea),
+    route_between(:swan, :sea),
+    route_between(:swamp, :lagoon),
+    route_between(:swamp, :swan),
+    route_between(:frog, :swamp),
+    route_between(:heron, :swan),
+  ]
+  for id in creeks { world.work(id, :trap(weave)) }
+  world
+}
+
+test "coarse traps in six creeks make a good catch in year 2, which counts when that ends" {
+  set_time_limit(120s)
+  var world = trapped_in_six_creeks(45)
+  while world.year_number() < 2 {
+    expect not Challenge.good_catch.is_met(world)
+    world.advance(frame_on_fast)
+  }
+
+  expect Challenge.good_catch.is_met(world)
+  expect 400 < world.past_years[0].kilograms() < 460
+  expect 730 < world.past_years[1].kilograms() < 790 and world.past_years[1].young_taken == 0
+}
+
+test "fine traps in six creeks take more, but with young, so it isn't a good catch" {
+  set_time_limit(120s)
+  var world = trapped_in_six_creeks(5)
+  expect met_by_year(edit world, 3, frame_on_fast) == Set()
+  expect world.past_years.count(year => year.kilograms() > 700 and year.young_taken >= 200) == 2
+}
+
+fn is_good_catch(grams: Int, young_taken: Int) -> Bool {
+  Challenge.good_catch.is_met(with_past_years(World(1), [Tally { grams, young_taken }]))
+}
+
+test is_good_catch {
+  600_000, 0 => true
+  599_999, 0 => false
+  599_000, 0 => false
+  600_000, 1 => false
 }
 
 test "every challenge can be met with the stone that there is" {
