@@ -1,5 +1,7 @@
 // How the map and the panel share windows of different shapes.
+import shading { vec2 }
 import test_tabs { BoundingBox, BrowserTab, css, open_tab, wait }
+import ./looking { pixel_of }
 
 with test_tabs
 
@@ -27,4 +29,36 @@ test "on an upright tablet the map is as wide as the window, and its warnings ca
   tab = open_at(768, 1024)
   expect is_warning_readable(tab, "Reed Pond will be cut off")
   expect tab.bounding_box(css("canvas")).width == 768
+}
+
+test "in any upright window wider than a phone's, the wetland fills the width above the panel" {
+  set_time_limit(8m)
+  tab = open_at(1366, 768)
+  tab.click("Pause")
+  for width in [761, 768, 800, 834, 912, 1024, 1200] {
+    for percent in [100, 120, 133, 160, 200] {
+      height = width * percent / 100
+      tab.resize(width, height)
+      wait(500ms)
+      (map, panel) = (tab.bounding_box(css("canvas")), tab.bounding_box(css(".panel")))
+      expect map.width == F64(width) and panel.y >= map.y + map.height
+
+      // Little of the picture is empty land or sea.
+      (left, top) = pixel_of(tab, vec2(0, 0))
+      expect left < map.width / 10 and top < map.height / 10
+      expect tab.texts(css(".marked")).count(warning => is_warning_readable(tab, warning)) == 5
+
+      // The map leaves room to build without scrolling.
+      expect panel.y + panel.height <= F64(height)
+      expect encloses(panel, tab.bounding_box(css(".setting")))
+    }
+  }
+}
+
+test "in a wide window the panel is beside the map" {
+  set_time_limit(2m)
+  tab = open_at(each(1024, 1366), 768)
+  (map, panel) = (tab.bounding_box(css("canvas")), tab.bounding_box(css(".panel")))
+  expect panel.x == map.x + map.width and panel.y == map.y
+  expect is_warning_readable(tab, "Reed Pond will be cut off")
 }
