@@ -47,3 +47,9 @@ dialog.about { width: 620px; }
   .page { grid-template: "bar" auto "map" min(80vw, 45vh) "panel" minmax(0, 1fr) / minmax(0, 1fr); }
   .bar { gap: 6px 8px; }
 }
+
+/* An upright tablet has the panel below too, in two columns. 72vw is the wetland's own shape. */
+@media (width > 760px) and (orientation: portrait) {
+  .page { grid-template: "bar" auto "map" min(72vw, 60vh) "panel" minmax(0, 1fr) / minmax(0, 1fr); }
+  .panel { display: grid; grid-template-columns: 1fr 1fr; column-gap: 32px; align-content: start; align-items: start; }
+}

@@ -1,7 +1,9 @@
 // How the map and the panel share windows of different shapes.
 import shading { vec2 }
 import test_tabs { BoundingBox, BrowserTab, css, open_tab, wait }
-import ./looking { pixel_of }
+import ./life/shapes { basin_of, curves }
+import ./looking { click_on, color_of, colors_around, is_chalk, is_water, open_with_gpu, pixel_of }
+import ./rules/places { route_between }
 
 with test_tabs
 
@@ -29,6 +31,20 @@ test "on an upright tablet the map is as wide as the window, and its warnings ca
   tab = open_at(768, 1024)
   expect is_warning_readable(tab, "Reed Pond will be cut off")
   expect tab.bounding_box(css("canvas")).width == 768
+}
+
+test "a tablet that's turned upright shows every pond, and a click on a dotted line cuts it" {
+  set_time_limit(8m)
+  tab = open_with_gpu()
+  tab.resize(768, 1024)
+  wait(500ms)
+  expect places.ponds.count(pond => colors_around(tab, basin_of(pond).center, 3).any(is_water))
+    == 11
+
+  site = curves[route_between(:moon, :heron)].point(0.5)
+  expect colors_around(tab, site, 1).any(is_chalk) and not is_water(color_of(tab, site))
+  click_on(tab, site)
+  expect is_water(color_of(tab, site)) and tab.is_visible("65 loads of stone left")
 }
 
 test "in any upright window wider than a phone's, the wetland fills the width above the panel" {
