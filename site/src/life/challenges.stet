@@ -14,6 +14,11 @@ pub table Challenge | title: Str {
 }
 
 pub fn Challenge.is_met(self, world: World) -> Bool {
+  // A good catch is a finished year with 600 kg or more, and not one young eel.
+  claim if self == :good_catch {
+    result == any year in world.past_years { year.grams >= 600_000 and year.young_taken == 0 }
+  }
+
   years = world.past_years
   match self {
     :new_pond => world.waterways.at(:moon).eels >= 100

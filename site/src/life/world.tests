@@ -4,7 +4,9 @@ import ../rules/trap
 const year_seconds = F32(year_days / days_a_second)
 
 // The same wetland, with another yearbook.
-pub fn with_past_years(world: World, years: [Tally]) -> World { World { ..world, past_years: years } }
+pub fn with_past_years(world: World, years: [Tally]) -> World {
+  World { ..world, past_years: years }
+}
 
 test "through a year, eels keep to the water, and none reaches a pond that has no channel" {
   set_time_limit(120s)
