@@ -4,29 +4,36 @@ An invented wetland for a classroom, drawn in the browser by WebGPU. Seasonal wa
 
 It's inspired by the ancient eel farming of the Gunditjmara people, at Budj Bim in south-western Victoria, Australia. The map, its names and its numbers are all made up, and it doesn't speak for them.
 
+**For teachers:** the About text on Budj Bim hasn't been checked against a source, so check it before you teach from it.
+
     stet run    # serves it at http://127.0.0.1:8080
 
 ## What you can do
 - **Build.** Choose a tool, and click a route or reach it with Tab. Cut a channel at the height you choose, put a low wall across one, or set a basket trap and choose its weave. Stone is limited, and comes back when you remove something.
 - **Read the map.** An orange ring marks a pond that will be cut off before the next rain. Silver trails show this season's routes, and the top bar recalls the other seasons'. Point at a pond or a route for its numbers, and zoom in to see the eels in a trap.
-- **Play on.** A year takes two minutes, or twenty seconds on Fast. Some are wet and one in seven is a drought. If too few silver eels reach the sea, fewer young come back. There are six challenges, and a yearbook to compare years by.
+- **Play on.** A year takes two minutes, or twenty seconds on Fast. Some are wet and one in seven is a drought. If too few silver eels reach the sea, fewer young come back. There are six challenges, and a yearbook to compare years by. A challenge's catch is judged when the year ends, by the yearbook's numbers.
 
-All of the ponds share one water level, so a wall stops eels but doesn't dam water. An exit that's level with the water is open. Two ponds that are linked only to each other aren't marked. Eels in a pond that's cut off grow slowly, and none dies. Nothing is saved, so a reload starts again.
+On a phone or an upright tablet, the map takes the whole width, with the panel below it. In a wide window the panel is beside the map.
+
+All of the ponds share one water level, so a wall stops eels but doesn't dam water. An exit that's level with the water is open. Two ponds that are linked only to each other aren't marked. Eels in a pond that's cut off grow slowly, and none dies. Eels that are on their way when a channel is filled in may finish their swim over land. Nothing is saved, so a reload starts again.
 
 ## The rules that it keeps
-These are proved, in site/src/rules:
+These are proved, in site/src/rules and site/src/life/challenges.stet:
 - **Every eel that enters is swimming, caught or gone to sea.** The three counts always add up to the number that entered. An eel is caught if it's in a trap or has been carried to the camp.
 - **A trap never holds an eel smaller than its weave,** even after the weave is changed. An eel that meets a trap is held exactly when it's at least as thick as the gaps and there's room. Gaps of 25 mm or more hold no young eel.
 - **A pond is marked as cut off only if every exit lies above the coming low water.** If nobody builds meanwhile, a marked pond has no way out on the last day before the rain, and an unmarked one has a way out on every day after the Rains.
 - Stone is never made, lost or overspent, and a channel or wall that's refused changes nothing.
+- "Take 600 kg in a year, with no young eels" is met exactly when the yearbook has a finished year with 600 kg or more and no young taken. Keeping the yearbook and ticking the list are only tested.
 
 These are only tested:
 - That it's the same eels that go from one count to another, and not just the same number.
 - How eels move: that they meet the traps on their way, turn back at a closed channel, and stay in the water of their ponds. Also their growth, the trails and the yearbook.
-- That each challenge can be met, and none by just watching.
+- That each challenge can be met with the stone that there is.
+- That no challenge is met by just watching. The catches vary with the pace and the frame rate, so the tests watch for 4 years on Play and 30 on Fast at 60 frames a second, and for 14 years, three times at each pace, with uneven frames of 7 to 250 ms. Outside the tests, the wetland has been left for 140 years at each pace, at 4, 30, 60 and 144 frames a second. It met no challenge, and its best catch was 462 kg.
+- That the map and its warnings fit upright windows from 761 to 1,200 pixels wide.
 - That the picture and the words match the rules. Tests look at the pixels of the water, eels, stones, baskets, trails and rings, on a GPU that's drawn in software. It hasn't been tried on a real one.
 
 ## The code
-In site/src, rules/ has what's proved, life/ moves the eels through the years, draw/ has the shaders, and page/ has the controls. Start with life/world.stet and draw/scene.stet.
+In site/src, rules/ has most of what's proved, life/ moves the eels through the years, draw/ has the shaders, and page/ has the controls. Start with life/world.stet and draw/scene.stet.
 
 The page uses Stet's look, icons, dialog, toasts and data_table. It uses zoomable's rules and buttons, with gestures, but not its frame, because the map has to be redrawn sharp at each zoom and fill a window of any shape. It leaves out tooltips, since ponds and routes are places on a canvas and get a caption instead, and shortcuts, since Tab reaches every control.
