@@ -7,7 +7,7 @@ import ./draw/swans
 import ./life/shapes { basin_of, curves, sill_along, trap_along }
 import ./looking {
   click_on, color_of, colors_around, is_basalt, is_chalk, is_earth, is_gold, is_green, is_mint,
-  is_orange, is_ringed, is_silver, is_water, open_with_gpu, skip,
+  is_orange, is_ringed, is_silver, is_water, open_with_gpu, ringed_ponds, skip,
 }
 import ./rules/places { route_between }
 
@@ -69,7 +69,24 @@ test "the example channel, wall and trap are drawn where they stand" {
 test "just the ponds whose exits are all above this year's low water are ringed" {
   set_time_limit(8m)
   tab = open_with_gpu()
-  expect places.ponds.filter(pond => is_ringed(tab, pond)) == [:reed, :lava, :spring, :moon, :duck]
+  expect ringed_ponds(tab) == [:reed, :lava, :spring, :moon, :duck]
+}
+
+// Each look is early in the Rains, while the water is still near the year before's low.
+test "the rings follow each year's own low water, in a wet year, a dry one and a drought" {
+  set_time_limit(15m)
+  tab = open_with_gpu()
+  skip(tab, 108s)
+  expect tab.is_visible("Year 2 · Rains") and tab.is_visible("A wet year")
+  expect ringed_ponds(tab) == [:lava, :moon]
+
+  skip(tab, 120s)
+  expect tab.is_visible("Year 3 · Rains") and tab.is_visible("A dry year")
+  expect ringed_ponds(tab) == [:reed, :heron, :sedge, :lava, :spring, :moon, :duck]
+
+  skip(tab, 120s)
+  expect tab.is_visible("Year 4 · Rains") and tab.is_visible("A drought")
+  expect ringed_ponds(tab) == [:swan, :reed, :heron, :sedge, :lava, :frog, :spring, :moon, :duck]
 }
 
 test "a creek has silver trails for a season when eels used it, and not for one when none did" {

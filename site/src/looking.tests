@@ -55,6 +55,10 @@ pub fn is_ringed(tab: BrowserTab, pond: Place) -> Bool {
     .any(at => is_orange(color_of(tab, at)))
 }
 
+pub fn ringed_ponds(tab: BrowserTab) -> List<Place> {
+  places.ponds.filter(pond => is_ringed(tab, pond))
+}
+
 pub fn click_on(tab: BrowserTab, at: Vec2) {
   (x, y) = pixel_of(tab, at)
   tab.point_at(css("canvas"), x, y)

@@ -2,7 +2,7 @@
 
 import random { Rng }
 import ../rules/eel { Passage }
-import ../rules/places { RouteId, route_between }
+import ../rules/places { Place, RouteId, route_between }
 import ../rules/stock { Stock }
 import ../rules/water { Day, Height, Season, Year, year_days }
 import ../rules/works { Works }
@@ -80,6 +80,19 @@ pub fn World.season(self) -> Season { water.season_of(@day()) }
 pub fn World.year_number(self) -> Size { @days / year_days }
 pub fn World.year(self) -> Year { Year.numbered(@year_number()) }
 pub fn World.level(self) -> Height { @year().level_on(@day()) }
+
+// The marks come true in the world itself. Take any later day of the same year, after the Rains and
+// with nothing built meanwhile: an unmarked pond has a way out, and on the last a marked one
+// hasn't.
+pub proof fn marks_foretell(today: World, later: World, pond: Place) {
+  require later.days / year_days == today.days / year_days and identical(later.works, today.works)
+  require pond != :sea and later.days % year_days >= water.season_days
+
+  spec is_marked = today.works.marked_in(today.year()).has(pond)
+  spec has_way_out = later.works.has_way_out(pond, later.level())
+  claim is_marked or has_way_out
+  claim if is_marked and later.days % year_days == year_days - 1 { not has_way_out }
+}
 
 pub fn World.has_seen(self, season: Season) -> Bool { @days >= Int(season) * water.season_days }
 
