@@ -20,14 +20,24 @@ pub type Stage = young | growing | silver
 pub data Passage { route: RouteId, toward: Place, progress: F32 }
 pub type Course = in_pond(Place) | in_channel(Passage)
 
-// `quirk` is a number from 0 to 1 that gives each eel its own pace and habits.
+// `tag` tells one eel from another, and is given as it enters the wetland. `quirk` is a number from
+// 0 to 1 that gives each eel its own pace and habits.
 pub data Eel {
+  tag: Int = 0,
   length: Length,
   full_length: Length = max_length,
   course: Course = :in_pond(:lagoon),
   at: Vec2 = vec2(0, 0),
   heading: Vec2 = vec2(0, -1),
   quirk: F32 = 0,
+}
+
+// An eel may move and grow, but all else about it stays as it was.
+pub spec fn Eel.is_later_self_of(self, earlier: Eel) -> Bool {
+  @tag == earlier.tag
+    and @full_length == earlier.full_length
+    and identical(@quirk, earlier.quirk)
+    and earlier.length <= @length <= max(earlier.length, @full_length)
 }
 
 pub fn Eel.thickness(self) -> Int { @length / slenderness }

@@ -4,18 +4,40 @@ import ./eel { Eel }
 import ./places { RouteId }
 import ./trap { Trap, Weave, capacity }
 
-// `at_camp` counts the eels that have been lifted out of the baskets and carried home.
+// `at_camp` counts the eels that have been lifted out of the baskets and carried home. `departed`
+// has their tags, and those of the eels that have gone to sea.
 pub type Stock {
   pub readonly entered: Int = 0,
   pub readonly swimming: List<Eel> = [],
   pub readonly traps: Map<RouteId, Trap> = Map(),
   pub readonly at_camp: Int = 0,
   pub readonly gone_to_sea: Int = 0,
+  departed: ProofOnly<List<Int>> = proof_only([]),
 }
   // Every eel that enters is swimming, caught or gone to sea.
   claim @entered
     == @swimming.size + @traps.values().sum(trap => trap.held.size) + @at_camp + @gone_to_sea
   claim @at_camp >= 0 and @gone_to_sea >= 0
+  // They're the same eels. Each tag that has been given out is in just one place, and no other is.
+  claim every tag: Int {
+    tagged(@swimming, tag)
+        + @traps.values().sum(trap => tagged(trap.held, tag))
+        + @departed.count(gone => gone == tag)
+      == (if 0 <= tag < @entered { 1 } else { 0 })
+  }
+  claim @departed.size == @at_camp + @gone_to_sea
+
+spec fn tagged(eels: [Eel], tag: Int) -> Int { eels.count(eel => eel.tag == tag) }
+
+pub spec fn Stock.held_at(self, route: RouteId) -> [Eel] {
+  if @traps.get(route) is some(trap) { trap.held } else { [] }
+}
+
+spec fn are_other_traps_alike(a: Stock, b: Stock, route: RouteId) -> Bool {
+  every other: RouteId {
+    other == route or identical(a.traps.get(other), b.traps.get(other))
+  }
+}
 
 pub fn Stock.new() -> Stock { Stock {} }
 
@@ -33,13 +55,17 @@ pub fn Stock.census(self) -> Census {
 
 pub fn Stock.admit(edit self, eel: Eel) {
   claim @entered == old @entered + 1 and @swimming.size == old @swimming.size + 1
+  claim identical(@swimming, old @swimming + [Eel { ..eel, tag: old @entered }])
 
-  @swimming.push(eel)
+  @swimming.push(Eel { ..eel, tag: @entered })
   @entered += 1
 }
 
-// Lets the caller move or feed each swimming eel, but not add or remove one.
+// Lets the caller move or feed each swimming eel, but not add or remove one, or make it another.
 pub fn Stock.tend(edit self, change: fn(Int, edit Eel)) {
+  claim @swimming.size == old @swimming.size
+  claim every index, eel in @swimming { eel.is_later_self_of((old @swimming)[index]) }
+
   for index in 0..@swimming.size { change(index, edit @swimming[index]) }
 }
 
@@ -47,7 +73,9 @@ pub fn Stock.tend(edit self, change: fn(Int, edit Eel)) {
 pub fn Stock.go_to_sea(edit self, index: Size) {
   require index < @swimming.size
   claim @gone_to_sea == old @gone_to_sea + 1 and @entered == old @entered
+  claim identical(@swimming, (old @swimming).swap_removed(index)) and identical(@traps, old @traps)
 
+  @departed = proof_only(@departed + [@swimming[index].tag])
   _ = @swimming.swap_remove(index)
   @gone_to_sea += 1
 }
@@ -62,6 +90,13 @@ pub fn Stock.meet_trap(edit self, index: Size, route: RouteId) -> Bool {
       and basket.held.size < capacity)
   claim @swimming.size == old @swimming.size - (if result { 1 } else { 0 })
   claim @gone_to_sea == old @gone_to_sea and @entered == old @entered
+  claim if result {
+    identical(@held_at(route), (old self).held_at(route) + [(old @swimming)[index]])
+      and identical(@swimming, (old @swimming).swap_removed(index))
+      and are_other_traps_alike(self, old self, route)
+  } else {
+    identical(self, old self)
+  }
 
   if edit @traps.get(route) is some(trap) and trap.catch_eel(@swimming[index]) {
     _ = @swimming.swap_remove(index)
@@ -74,6 +109,8 @@ pub fn Stock.meet_trap(edit self, index: Size, route: RouteId) -> Bool {
 // Sets a new trap, or changes the weave of the one that's there.
 pub fn Stock.set_trap(edit self, route: RouteId, weave: Weave) {
   claim @traps.get(route)?.weave == weave
+  claim is_permutation(@swimming + @held_at(route), old @swimming + (old self).held_at(route))
+  claim are_other_traps_alike(self, old self, route)
 
   var trap = @traps.swap_remove(route) else Trap(weave)
   @swimming.append(trap.reweave(weave))
@@ -83,6 +120,8 @@ pub fn Stock.set_trap(edit self, route: RouteId, weave: Weave) {
 // The eels that were in it swim on.
 pub fn Stock.remove_trap(edit self, route: RouteId) {
   claim not @traps.has(route) and @at_camp == old @at_camp
+  claim identical(@swimming, old @swimming + (old self).held_at(route))
+  claim are_other_traps_alike(self, old self, route)
 
   trap = @traps.swap_remove(route) else return
   @swimming.extend(trap.held)
@@ -91,9 +130,14 @@ pub fn Stock.remove_trap(edit self, route: RouteId) {
 // Empties a basket, and returns the eels that are carried to the camp.
 pub fn Stock.lift_trap(edit self, route: RouteId) -> List<Eel> {
   claim @at_camp == old @at_camp + result.size and @swimming.size == old @swimming.size
+  claim identical(result, (old self).held_at(route)) and @held_at(route).size == 0
+  claim identical(@swimming, old @swimming)
+    and @traps.get(route)?.weave == (old @traps).get(route)?.weave
+  claim are_other_traps_alike(self, old self, route)
 
   trap = @traps.swap_remove(route) else return []
   @traps[route] = Trap(trap.weave)
   @at_camp += trap.held.size
+  @departed = proof_only(@departed + trap.held.map(eel => eel.tag))
   trap.held
 }

@@ -27,7 +27,7 @@ test "removing a trap frees the eels in it, but not those already carried home" 
 type Spot = Int where 0 <= it <= 1
 type Step = set(Spot, Weave) | meet(Spot, u8) | leave(u8) | lift(Spot) | remove(Spot)
 
-// The claims count eels. This follows each one by its length, which is its own.
+// The claims follow each eel by its tag. This follows it by its length, which is its own too.
 test "each eel is in exactly one place, whatever is done" (steps: List<Step>) {
   lengths = List.filled_by(21, k => eel.Length(100 + 50 * k))
   var stock = stock_of(lengths), found = List<Eel>()
@@ -49,4 +49,5 @@ test "each eel is in exactly one place, whatever is done" (steps: List<Step>) {
   found.extend(stock.swimming)
   for _, trap in stock.traps { found.extend(trap.held) }
   expect found.map(eel => eel.length).sorted() == lengths
+  expect found.all(eel => lengths[eel.tag] == eel.length)
 }

@@ -26,6 +26,7 @@ pub fn Trap.new(weave: Weave) -> Trap { Trap { weave } }
 pub fn Trap.catch_eel(edit self, eel: Eel) -> Bool {
   claim result == (eel.thickness() >= @weave and old @held.size < capacity)
   claim @held.size == old @held.size + (if result { 1 } else { 0 })
+  claim identical(@held, if result { old @held + [eel] } else { old @held })
   claim @weave == old @weave
 
   if eel.thickness() < @weave or @held.size == capacity { return false }
@@ -38,6 +39,7 @@ pub fn Trap.reweave(edit self, weave: Weave) -> List<Eel> {
   claim @weave == weave
   claim @held.size + result.size == old @held.size
   claim every eel in result { eel.thickness() < weave }
+  claim is_permutation(@held + result, old @held)
 
   freed = @held.filter(eel => eel.thickness() < weave)
   @held.retain(eel => eel.thickness() >= weave)
