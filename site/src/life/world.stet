@@ -4,6 +4,7 @@ import random { Rng }
 import ../rules/eel { Passage }
 import ../rules/places { Place, RouteId, route_between }
 import ../rules/stock { Stock }
+import ../rules/trap
 import ../rules/water { Day, Height, Season, Year, year_days }
 import ../rules/works { Works }
 import ./instinct { habit_of }
@@ -131,6 +132,25 @@ fn World.swim(edit self, seconds: F32) -> List<Meeting> {
 }
 
 fn World.settle(edit self, meeting: Meeting) {
+  require meeting.index < @stock.swimming.size
+  spec eel = (old @stock.swimming)[meeting.index]
+  spec route = meeting.passage.route
+  spec is_caught = meeting.landmark == :trap
+    and (old @stock.traps).get(route) is some(basket)
+    and eel.thickness() >= basket.weave
+    and basket.held.size < trap.capacity
+  spec is_at_sea = meeting.landmark == :far_end and meeting.passage.toward == :sea
+
+  // Any trap holds an eel that's thick enough while it has room, in a creek or in a cut channel.
+  claim identical(
+    @stock.held_at(route),
+    if is_caught { (old @stock).held_at(route) + [eel] } else { (old @stock).held_at(route) },
+  )
+
+  // Only an eel that reaches the sea goes to it, and only a silver one spawns.
+  claim @stock.gone_to_sea == old @stock.gone_to_sea + Int(is_at_sea)
+  claim @this_year.spawners == old @this_year.spawners + Int(is_at_sea and eel.stage() == :silver)
+
   match meeting.landmark {
     :sill => @traffic.count(@season(), meeting.passage.route, meeting.passage.toward)
     :trap => _ = @stock.meet_trap(meeting.index, meeting.passage.route)

@@ -1,5 +1,6 @@
 import ../draw/relief
-import ../rules/trap
+import ../rules/eel { Eel }
+import ../rules/places { routes }
 
 const year_seconds = F32(year_days / days_a_second)
 
@@ -83,4 +84,65 @@ test "the trails lead to the sea in the rains and inland in the flood, and begin
   world.advance(1.2)
   expect world.traffic.during(:rains)[mouth].down == 0
     and world.traffic.during(:flood)[mouth] == flood
+}
+
+// A wetland in the Dry, with nothing in it but one eel that's setting out along a route.
+fn with_one_eel(eel: Eel, route: RouteId, toward: Place) -> World {
+  var world = World {
+    waterways: Waterways(Works(), 0, []),
+    days: 330,
+    seconds: 110,
+    rng: random.new(1),
+  }
+
+  world.stock.admit(Eel {
+    ..eel,
+    course: :in_channel(Passage { route, toward, progress: 0 }),
+    at: shapes.curves[route].point(if toward == routes[route].to { 0 } else { 1 }),
+  })
+
+  world.work(route, :cut(0))
+  world
+}
+
+test "on every route and either way, a trap takes an eel as thick as its gaps, and no thinner one" {
+  route: RouteId = each(0..places.route_count)
+  toward = each(routes[route].from, routes[route].to)
+  length: eel.Length = each(699, 700)
+  var world = with_one_eel(Eel { length, full_length: length }, route, toward)
+  world.work(route, :trap(35))
+  world.advance(8)
+  crossings = world.traffic.during(:dry)[route]
+  expect world.stock.census().caught == Int(length == 700)
+  if length == 699 { expect crossings.down + crossings.up == 1 }
+}
+
+test "at every mouth, only a silver eel that goes to sea is counted as a spawner" {
+  mouth: RouteId = each(0..4)
+  length: eel.Length = each(100, 899, 900)
+  var world = with_one_eel(Eel { length, full_length: 900 }, mouth, :sea)
+  world.advance(8)
+  expect world.stock.gone_to_sea == 1 and world.this_year.spawners == Int(length == 900)
+}
+
+test "young eels that walls turn back to sea in the flood aren't counted as spawners" {
+  var world = World(1)
+  while world.days < 120 { world.advance(0.125) }
+  for mouth in [0, 1] { world.work(mouth, :wall(200)) }
+  before = copy world
+  world.advance(10)
+
+  // A few late silver eels are already over the sill, and they do count.
+  remaining = Set.of(world.stock.swimming.map(eel => eel.tag))
+  leavers = before.stock.swimming.filter(eel => not remaining.has(eel.tag))
+  expect leavers.count(eel => eel.stage() == :young) > 20
+  expect world.this_year.spawners - before.this_year.spawners
+    == leavers.count(eel => eel.stage() == :silver)
+}
+
+test "a trap in a channel that a student cut feeds the camp" {
+  var world = World(1)
+  for job in [Job.cut(20), :trap(30)] { world.work(route_between(:sedge, :sea), job) }
+  world.advance(year_seconds / 4)
+  expect world.this_year.taken > 10
 }

@@ -43,6 +43,9 @@ pub spec fn Eel.is_later_self_of(self, earlier: Eel) -> Bool {
 pub fn Eel.thickness(self) -> Int { @length / slenderness }
 
 pub fn Eel.stage(self) -> Stage {
+  claim (result == :young) == (@length < 500)
+  claim (result == :silver) == (@length >= 500 and @length >= @full_length)
+
   if @length < young_below { return :young }
   if @length < @full_length { :growing } else { :silver }
 }
