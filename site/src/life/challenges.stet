@@ -1,8 +1,10 @@
 // Things for a class to try, from the easiest to the hardest.
-import ../rules/places { route_between }
+import ../rules/places { Place, route_between }
 import ../rules/water
 import ./world { World }
 import ./yearbook { Tally, enough_spawners }
+
+const lagoon_mouth = route_between(:lagoon, :sea)
 
 pub table Challenge | title: Str {
   new_pond          | "Lead 100 eels into Moon Pond."
@@ -14,9 +16,40 @@ pub table Challenge | title: Str {
 }
 
 pub fn Challenge.is_met(self, world: World) -> Bool {
+  // These claims take their numbers from the titles, and not from the code below.
+  claim if self == :new_pond { result == (world.waterways.at(:moon).eels >= 100) }
+
   // A good catch is a finished year with 600 kg or more, and not one young eel.
   claim if self == :good_catch {
     result == any year in world.past_years { year.grams >= 600_000 and year.young_taken == 0 }
+  }
+
+  // Low water is a day of the Dry when the water is at the year's lowest.
+  spec is_all_linked = world.days % 360 >= 270
+    and world.level() == world.year().low
+    and every pond: Place {
+      pond == :sea or world.works.has_way_out(pond, world.year().low)
+    }
+
+  claim if self == :all_linked { result == is_all_linked }
+  claim if self == :drought { result == (is_all_linked and world.days / 360 % 7 == 3) }
+
+  // The Rains are over, and no eel went down the lagoon's mouth in them.
+  claim if self == :detour {
+    result
+      == (world.days % 360 >= 90
+        and world.traffic.during(:rains)[lagoon_mouth].down == 0
+        and world.this_year.spawners >= 200)
+  }
+
+  // Each of the last three finished years has to be good in all three ways.
+  spec finished = world.past_years.size
+  claim if self == :lasting {
+    result
+      == (finished >= 3 and every number in finished - 3..finished {
+        year = world.past_years[number]
+        year.grams >= 450_000 and year.young_taken == 0 and year.spawners >= 300
+      })
   }
 
   years = world.past_years
@@ -43,6 +76,6 @@ fn is_linked_at_low_water(world: World) -> Bool {
 }
 
 fn has_detoured(world: World) -> Bool {
-  by_lagoon = world.traffic.during(:rains)[route_between(:lagoon, :sea)].down
+  by_lagoon = world.traffic.during(:rains)[lagoon_mouth].down
   world.season() != :rains and by_lagoon == 0 and world.this_year.spawners >= 200
 }

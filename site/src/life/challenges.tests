@@ -1,6 +1,8 @@
 import random
+import ../rules/eel { Eel }
+import ../rules/places { RouteId }
 import ../rules/trap { Weave }
-import ./world { with_past_years }
+import ./world { on_day, with_eels, with_past_years, with_spawners }
 
 // How many of the world's seconds pass in a frame, at 60 frames a second.
 const frame_on_play: F32 = 1.0 / 60.0
@@ -110,6 +112,84 @@ test is_good_catch {
   599_999, 0 => false
   599_000, 0 => false
   600_000, 1 => false
+}
+
+const lasting_year = Tally { grams: 450_000, young_taken: 0, spawners: 300 }
+
+fn is_lasting(years: [Tally]) -> Bool { Challenge.lasting.is_met(with_past_years(World(1), years)) }
+
+test "three years last only if each has 450 kg, no young and 300 silver eels" {
+  var years = List.filled(3, lasting_year)
+  expect is_lasting(years) and not is_lasting(years[..2])
+  expect is_lasting([Tally {}, lasting_year, lasting_year, lasting_year])
+  expect not is_lasting([lasting_year, lasting_year, Tally {}, lasting_year])
+
+  years[each(0..3)] = each(
+    Tally { ..lasting_year, grams: 449_999 },
+    Tally { ..lasting_year, young_taken: 1 },
+    Tally { ..lasting_year, spawners: 299 },
+  )
+  expect not is_lasting(years)
+}
+
+test "Moon Pond counts once its hundredth eel is in it, and one in another pond doesn't" {
+  var eels = List.filled(99, Eel { length: 600, course: :in_pond(:moon) })
+  eels.push(Eel { length: 600, course: :in_pond(:heron) })
+  expect not Challenge.new_pond.is_met(with_eels(eels))
+  eels.push(Eel { length: 600, course: :in_pond(:moon) })
+  expect Challenge.new_pond.is_met(with_eels(eels))
+}
+
+// A wetland on the first day of the Flood, after walls have stood on these routes since it began.
+fn walled_through_rains(ids: [RouteId]) -> World {
+  var world = World(1)
+  for id in ids { world.work(id, :wall(200)) }
+  while world.season() == :rains {
+    expect not Challenge.detour.is_met(world)
+    world.advance(frame_on_fast)
+  }
+
+  world
+}
+
+test "a detour needs the lagoon walled off, and 200 silver eels out" {
+  expect not Challenge.detour.is_met(walled_through_rains([]))
+  expect not Challenge.detour.is_met(walled_through_rains([
+    lagoon_mouth,
+    route_between(:swan, :sea),
+  ]))
+
+  world = walled_through_rains([lagoon_mouth])
+  expect Challenge.detour.is_met(world)
+  expect Challenge.detour.is_met(with_spawners(world, 200))
+  expect not Challenge.detour.is_met(with_spawners(world, 199))
+}
+
+// Every pond has an exit at this height or lower, and Moon Pond has none lower.
+fn linked_down_to(bed: water.Height, days: Size) -> World {
+  var world = on_day(days)
+  for id in [6, 9, 11, 14, 17, 21, 23] {
+    world.work(id, :cut(if id == 21 { bed } else { 10 }))
+  }
+
+  world.work(route_between(:reed, :swamp), :cut(10))
+  world
+}
+
+fn links_met(bed: water.Height, days: Size) -> List<Challenge> {
+  [Challenge.all_linked, :drought].filter(challenge => challenge.is_met(linked_down_to(bed, days)))
+}
+
+// Low water is 45 cm in year 1, and 15 cm in the drought of year 4.
+test links_met {
+  45, 330           => [:all_linked]
+  46, 330           => []
+  45, 0             => []
+  45, 300           => []
+  15, 330           => [:all_linked]
+  15, 3 * 360 + 330 => [:all_linked, :drought]
+  16, 3 * 360 + 330 => []
+  15, 3 * 360 + 300 => []
 }
 
 test "every challenge can be met with the stone that there is" {

@@ -10,8 +10,26 @@ pub data Waters { exits: List<RouteId> = [], steps_to_sea: Int? = none, eels: In
 pub type Waterways { waters: List<Waters> }
 
 pub fn Waterways.new(works: Works, level: Height, eels: [Eel]) -> Waterways {
+  // Eels find just the channels that are open, and each pond counts just the eels that are in it.
+  claim every place: Place {
+    every id: RouteId {
+      result.at(place).exits.has(id) == (routes[id].touches(place) and works.is_open(id, level))
+    }
+  }
+
+  claim every place: Place {
+    result.at(place).eels == eels.count(eel => eel.course is :in_pond(pond) and pond == place)
+  }
+
   var waters = List.filled(Place.all.size, Waters {})
   for id in 0..route_count {
+    invariant every place: Place {
+      every exit: RouteId {
+        waters[Int(place)].exits.has(exit)
+          == (exit < id and routes[exit].touches(place) and works.is_open(exit, level))
+      }
+    }
+
     if not works.is_open(id, level) { continue }
     waters[Int(routes[id].from)].exits.push(id)
     waters[Int(routes[id].to)].exits.push(id)
@@ -26,6 +44,11 @@ pub fn Waterways.new(works: Works, level: Height, eels: [Eel]) -> Waterways {
 }
 
 fn count_steps_to_sea(edit waters: List<Waters>) {
+  claim waters.size == old waters.size
+  claim every index, here in waters {
+    identical(here.exits, (old waters)[index].exits) and here.eels == (old waters)[index].eels
+  }
+
   var reached: List<Place> = [:sea], steps = 0
   while not reached.is_empty() {
     for place in reached { waters[Int(place)].steps_to_sea = steps }

@@ -1,5 +1,5 @@
 import ../draw/relief
-import ../rules/eel { Eel }
+import ../rules/eel { Course, Eel }
 import ../rules/places { routes }
 
 const year_seconds = F32(year_days / days_a_second)
@@ -7,6 +7,26 @@ const year_seconds = F32(year_days / days_a_second)
 // The same wetland, with another yearbook.
 pub fn with_past_years(world: World, years: [Tally]) -> World {
   World { ..world, past_years: years }
+}
+
+pub fn with_spawners(world: World, spawners: Int) -> World {
+  World { ..world, this_year: Tally { ..world.this_year, spawners } }
+}
+
+// A wetland that has no eels and no works.
+pub fn on_day(days: Size) -> World {
+  seconds = F64(days) / days_a_second
+  var world = World { waterways: Waterways(Works(), 0, []), days, seconds, rng: random.new(1) }
+  world.survey()
+  world
+}
+
+// A wetland in the Dry, with nothing in it but these eels.
+pub fn with_eels(eels: [Eel]) -> World {
+  var world = on_day(330)
+  for eel in eels { world.stock.admit(eel) }
+  world.survey()
+  world
 }
 
 test "through a year, eels keep to the water, and none reaches a pond that has no channel" {
@@ -86,21 +106,11 @@ test "the trails lead to the sea in the rains and inland in the flood, and begin
     and world.traffic.during(:flood)[mouth] == flood
 }
 
-// A wetland in the Dry, with nothing in it but one eel that's setting out along a route.
+// The eel is setting out along a route, which has been cut as deep as it can be.
 fn with_one_eel(eel: Eel, route: RouteId, toward: Place) -> World {
-  var world = World {
-    waterways: Waterways(Works(), 0, []),
-    days: 330,
-    seconds: 110,
-    rng: random.new(1),
-  }
-
-  world.stock.admit(Eel {
-    ..eel,
-    course: :in_channel(Passage { route, toward, progress: 0 }),
-    at: shapes.curves[route].point(if toward == routes[route].to { 0 } else { 1 }),
-  })
-
+  course = Course.in_channel(Passage { route, toward, progress: 0 })
+  at = shapes.curves[route].point(if toward == routes[route].to { 0 } else { 1 })
+  var world = with_eels([Eel { ..eel, course, at }])
   world.work(route, :cut(0))
   world
 }
