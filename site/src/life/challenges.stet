@@ -1,10 +1,8 @@
 // Things for a class to try, from the easiest to the hardest.
-import ../rules/places { Place, route_between }
+import ../rules/places { Place, lagoon_mouth }
 import ../rules/water
 import ./world { World }
 import ./yearbook { Tally, enough_spawners }
-
-const lagoon_mouth = route_between(:lagoon, :sea)
 
 pub table Challenge | title: Str {
   new_pond          | "Lead 100 eels into Moon Pond."
@@ -34,12 +32,13 @@ pub fn Challenge.is_met(self, world: World) -> Bool {
   claim if self == :all_linked { result == is_all_linked }
   claim if self == :drought { result == (is_all_linked and world.days / 360 % 7 == 3) }
 
-  // The Rains are over, and no eel went down the lagoon's mouth in them.
+  // The Rains are over, and no eel went down the lagoon's mouth in them. Any that leave by it
+  // later don't count.
   claim if self == :detour {
     result
       == (world.days % 360 >= 90
         and world.traffic.during(:rains)[lagoon_mouth].down == 0
-        and world.this_year.spawners >= 200)
+        and world.this_year.spawners - world.this_year.spawners_by_lagoon >= 200)
   }
 
   // Each of the last three finished years has to be good in all three ways.
@@ -77,5 +76,6 @@ fn is_linked_at_low_water(world: World) -> Bool {
 
 fn has_detoured(world: World) -> Bool {
   by_lagoon = world.traffic.during(:rains)[lagoon_mouth].down
-  world.season() != :rains and by_lagoon == 0 and world.this_year.spawners >= 200
+  by_other_ways = world.this_year.spawners - world.this_year.spawners_by_lagoon
+  world.season() != :rains and by_lagoon == 0 and by_other_ways >= 200
 }

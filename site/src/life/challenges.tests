@@ -1,6 +1,6 @@
 import random
 import ../rules/eel { Eel }
-import ../rules/places { RouteId }
+import ../rules/places { RouteId, route_between }
 import ../rules/trap { Weave }
 import ./world { on_day, with_eels, with_past_years, with_spawners }
 
@@ -163,6 +163,26 @@ test "a detour needs the lagoon walled off, and 200 silver eels out" {
   expect Challenge.detour.is_met(world)
   expect Challenge.detour.is_met(with_spawners(world, 200))
   expect not Challenge.detour.is_met(with_spawners(world, 199))
+}
+
+// Swan Reach opens too late for 200 to get out by it, and the lagoon's wall comes down in the
+// Flood.
+test "silver eels that leave by the lagoon after the Rains don't count toward a detour" {
+  set_time_limit(120s)
+  var world = World.for_class(), met = Set<Challenge>()
+  swan_mouth = route_between(:swan, :sea)
+  while world.days < 350 { world.advance(frame_on_fast) }
+  for id in [lagoon_mouth, swan_mouth] { world.work(id, :wall(200)) }
+  while world.days < 360 + 76 { world.advance(frame_on_fast) }
+  world.work(swan_mouth, :remove(:wall))
+  while world.season() == :rains { world.advance(frame_on_fast) }
+  world.work(lagoon_mouth, :remove(:wall))
+  while world.season() == :flood { play_frame(edit world, frame_on_fast, edit met) }
+
+  by_swan =
+    [water.Season.rains, :flood].sum(season => world.traffic.during(season)[swan_mouth].down)
+  expect by_swan < 200 <= world.this_year.spawners
+  expect met == Set()
 }
 
 // Every pond has an exit at this height or lower, and Moon Pond has none lower.

@@ -2,7 +2,7 @@
 
 import random { Rng }
 import ../rules/eel { Passage }
-import ../rules/places { Place, RouteId, route_between }
+import ../rules/places { Place, RouteId, lagoon_mouth, route_between }
 import ../rules/stock { Stock }
 import ../rules/trap
 import ../rules/water { Day, Height, Season, Year, year_days }
@@ -140,6 +140,7 @@ fn World.settle(edit self, meeting: Meeting) {
     and eel.thickness() >= basket.weave
     and basket.held.size < trap.capacity
   spec is_at_sea = meeting.landmark == :far_end and meeting.passage.toward == :sea
+  spec spawns = is_at_sea and eel.stage() == :silver
 
   // Any trap holds an eel that's thick enough while it has room, in a creek or in a cut channel.
   claim identical(
@@ -149,18 +150,23 @@ fn World.settle(edit self, meeting: Meeting) {
 
   // Only an eel that reaches the sea goes to it, and only a silver one spawns.
   claim @stock.gone_to_sea == old @stock.gone_to_sea + Int(is_at_sea)
-  claim @this_year.spawners == old @this_year.spawners + Int(is_at_sea and eel.stage() == :silver)
+  claim @this_year.spawners == old @this_year.spawners + Int(spawns)
+  claim @this_year.spawners_by_lagoon == old @this_year.spawners_by_lagoon + Int(spawns and route == lagoon_mouth)
 
   match meeting.landmark {
     :sill => @traffic.count(@season(), meeting.passage.route, meeting.passage.toward)
     :trap => _ = @stock.meet_trap(meeting.index, meeting.passage.route)
-    :far_end => if meeting.passage.toward == :sea { @leave_for_sea(meeting.index) }
+    :far_end => if meeting.passage.toward == :sea { @leave_for_sea(meeting.index, meeting.passage.route) }
   }
 }
 
 // A young eel that finds its way in closed goes back to sea too, but doesn't spawn.
-fn World.leave_for_sea(edit self, index: Size) {
-  if @stock.swimming[index].stage() == :silver { @this_year.spawners += 1 }
+fn World.leave_for_sea(edit self, index: Size, mouth: RouteId) {
+  if @stock.swimming[index].stage() == :silver {
+    @this_year.spawners += 1
+    if mouth == lagoon_mouth { @this_year.spawners_by_lagoon += 1 }
+  }
+
   @stock.go_to_sea(index)
 }
 

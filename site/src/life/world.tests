@@ -133,6 +133,7 @@ test "at every mouth, only a silver eel that goes to sea is counted as a spawner
   var world = with_one_eel(Eel { length, full_length: 900 }, mouth, :sea)
   world.advance(8)
   expect world.stock.gone_to_sea == 1 and world.this_year.spawners == Int(length == 900)
+  expect world.this_year.spawners_by_lagoon == Int(length == 900 and routes[mouth].from == :lagoon)
 }
 
 test "young eels that walls turn back to sea in the flood aren't counted as spawners" {

@@ -1,11 +1,12 @@
 // What happened to the eels in each year.
 import ../rules/eel { Eel }
 
-// `spawners` counts the silver eels that reached the sea. The catch is counted when it's carried
-// to the camp.
+// `spawners` counts the silver eels that reached the sea, and `spawners_by_lagoon` those of them
+// that left by Tea-tree Lagoon. The catch is counted when it's carried to the camp.
 pub data Tally {
   arrived: Int = 0,
   spawners: Int = 0,
+  spawners_by_lagoon: Int = 0,
   taken: Int = 0,
   young_taken: Int = 0,
   grams: Int = 0,

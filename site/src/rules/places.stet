@@ -66,3 +66,5 @@ pub fn route_between(a: Place, b: Place) -> RouteId {
   routes.find_where(route => route.touches(a) and route.beyond(a) == b)
     else panic("no route joins those places")
 }
+
+pub const lagoon_mouth = route_between(:lagoon, :sea)
