@@ -9,6 +9,15 @@ pub type Piece = trap | wall | channel
 pub type Job = cut(Height) | wall(Height) | trap(Weave) | remove(Piece)
 
 pub fn Job.carry_out(self, id: RouteId, edit works: Works, edit stock: Stock) {
+  // A trap is set wherever there's a channel, with the weave that was chosen, and nowhere else.
+  claim if self is :trap(weave) {
+    succeeds == (works.channels[id].bed is not none)
+      and (fails or stock.traps.get(id)?.weave == weave)
+  }
+
+  // Filling a channel in leaves no trap on dry land.
+  claim if self is :remove(:trap) | :remove(:channel) { succeeds and not stock.traps.has(id) }
+
   match self {
     :cut(bed) => works.cut(id, bed)
     :wall(top) => works.build_wall(id, top)

@@ -7,7 +7,7 @@ import ../rules/works { Works }
 // `exits` are those that are open. `steps_to_sea` counts channels, and is none if there's no way.
 pub data Waters { exits: List<RouteId> = [], steps_to_sea: Int? = none, eels: Int = 0 }
 
-pub type Waterways { waters: List<Waters> }
+pub type Waterways { waters: List<Waters> } where waters.size == Place.all.size
 
 pub fn Waterways.new(works: Works, level: Height, eels: [Eel]) -> Waterways {
   // Eels find just the channels that are open, and each pond counts just the eels that are in it.
@@ -17,6 +17,7 @@ pub fn Waterways.new(works: Works, level: Height, eels: [Eel]) -> Waterways {
     }
   }
 
+  claim every id: RouteId { result.is_open(id) == works.is_open(id, level) }
   claim every place: Place {
     result.at(place).eels == eels.count(eel => eel.course is :in_pond(pond) and pond == place)
   }

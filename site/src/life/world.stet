@@ -72,6 +72,13 @@ pub fn World.for_class() -> World {
 }
 
 pub fn World.work(edit self, id: RouteId, job: Job) {
+  // A job that's refused changes nothing, and no job takes an eel to the camp or the sea.
+  claim if fails { identical(self, old self) }
+  claim @stock.at_camp == old @stock.at_camp and @stock.gone_to_sea == old @stock.gone_to_sea
+
+  // The eels sense the change at once.
+  claim if succeeds { @waterways.is_open(id) == @works.is_open(id, @level()) }
+
   job.carry_out(id, edit @works, edit @stock)
   @survey()
 }
@@ -151,12 +158,15 @@ fn World.settle(edit self, meeting: Meeting) {
   // Only an eel that reaches the sea goes to it, and only a silver one spawns.
   claim @stock.gone_to_sea == old @stock.gone_to_sea + Int(is_at_sea)
   claim @this_year.spawners == old @this_year.spawners + Int(spawns)
-  claim @this_year.spawners_by_lagoon == old @this_year.spawners_by_lagoon + Int(spawns and route == lagoon_mouth)
+  claim @this_year.spawners_by_lagoon
+    == old @this_year.spawners_by_lagoon + Int(spawns and route == lagoon_mouth)
 
   match meeting.landmark {
     :sill => @traffic.count(@season(), meeting.passage.route, meeting.passage.toward)
     :trap => _ = @stock.meet_trap(meeting.index, meeting.passage.route)
-    :far_end => if meeting.passage.toward == :sea { @leave_for_sea(meeting.index, meeting.passage.route) }
+    :far_end => if meeting.passage.toward == :sea {
+      @leave_for_sea(meeting.index, meeting.passage.route)
+    }
   }
 }
 

@@ -13,9 +13,18 @@ pub type Refusal = no_channel | creek_is_lower | wall_too_low | not_enough_stone
 // The height that the water has to reach before eels can pass.
 pub fn Channel.sill(self) -> Height? { max(try @bed, @wall else 0) }
 
+// Dry land is as high as the highest water can be.
+spec fn centimetres_of_work(channel: Channel, id: RouteId) -> Int {
+  bed = channel.bed else return 0
+  ground = routes[id].creek else 200
+  (if bed < ground { ground - bed } else { 0 })
+    + (if channel.wall is some(top) and top > bed { top - bed } else { 0 })
+}
+
 // A load of stone lines ten centimetres of digging, or builds ten centimetres of wall.
 pub fn Channel.stone(self, id: RouteId) -> Int {
   claim result >= 0
+  claim result * 10 >= centimetres_of_work(self, id) > (result - 1) * 10
 
   bed = @bed else return 0
   dug = max((routes[id].creek else max_height) - bed, 0)
@@ -28,6 +37,22 @@ pub type Works { pub readonly channels: List<Channel>, pub readonly stone_left: 
   // Every load of stone is either on the pile or in a channel.
   claim @stone_left >= 0
   claim @stone_left + range_list(0, route_count).sum(id => @channels[id].stone(id)) == stone_supply
+  // A creek's bed is never raised or filled in, and a wall stands in a channel, above its bed.
+  claim every id, channel in @channels {
+    if routes[id].creek is some(creek) { channel.bed is some(bed) and bed <= creek }
+  }
+  claim every channel in @channels {
+    if channel.wall is some(top) { channel.bed is some(bed) and bed < top }
+  }
+
+spec fn Works.can_afford(self, id: RouteId, channel: Channel) -> Bool {
+  channel.stone(id) <= @stone_left + @channels[id].stone(id)
+}
+
+// These are the earlier works, with this channel on one route and no other change.
+spec fn Works.is_rebuilt(self, earlier: Works, id: RouteId, channel: Channel) -> Bool {
+  identical(@channels, earlier.channels.with_item_at(id, channel))
+}
 
 // The wetland as nature left it.
 pub fn Works.new() -> Works {
@@ -97,6 +122,10 @@ pub fn Works.has_way_out(self, place: Place, level: Height) -> Bool {
 // Cuts a new channel, or gives an old one a new bed. A wall stays unless the new bed would bury it.
 pub fn Works.cut(edit self, id: RouteId, bed: Height) {
   claim if fails { identical(self, old self) } else { @channels[id].bed == bed }
+  spec old_wall = (old @channels)[id].wall
+  spec wanted = Channel { bed, wall: if (old_wall else 0) > bed { old_wall } else { none } }
+  claim succeeds == (bed <= (routes[id].creek else bed) and (old self).can_afford(id, wanted))
+  claim if succeeds { @is_rebuilt(old self, id, wanted) }
 
   if routes[id].creek is some(creek) and creek < bed { fail Refusal.creek_is_lower }
   wall = if @channels[id].wall is some(top) and top > bed { some(top) } else { none }
@@ -105,6 +134,9 @@ pub fn Works.cut(edit self, id: RouteId, bed: Height) {
 
 pub fn Works.build_wall(edit self, id: RouteId, top: Height) {
   claim if fails { identical(self, old self) } else { @channels[id].sill() == top }
+  spec wanted = Channel { bed: (old @channels)[id].bed, wall: top }
+  claim succeeds == (top > (wanted.bed else top) and (old self).can_afford(id, wanted))
+  claim if succeeds { @is_rebuilt(old self, id, wanted) }
 
   bed = @channels[id].bed else fail Refusal.no_channel
   if top <= bed { fail Refusal.wall_too_low }
@@ -113,6 +145,7 @@ pub fn Works.build_wall(edit self, id: RouteId, top: Height) {
 
 pub fn Works.remove_wall(edit self, id: RouteId) {
   claim succeeds
+  claim @is_rebuilt(old self, id, Channel { bed: (old @channels)[id].bed, wall: none })
 
   @rebuild(id, Channel { bed: @channels[id].bed })
 }
@@ -120,12 +153,16 @@ pub fn Works.remove_wall(edit self, id: RouteId) {
 // Puts the route back as nature left it.
 pub fn Works.fill_in(edit self, id: RouteId) {
   claim succeeds
+  claim @is_rebuilt(old self, id, Channel { bed: routes[id].creek, wall: none })
 
   @rebuild(id, Channel { bed: routes[id].creek })
 }
 
 // The stone from the old channel is used again.
 fn Works.rebuild(edit self, id: RouteId, channel: Channel) {
+  proved require if routes[id].creek is some(creek) { channel.bed is some(bed) and bed <= creek }
+  proved require if channel.wall is some(top) { channel.bed is some(bed) and bed < top }
+
   left = @stone_left + @channels[id].stone(id) - channel.stone(id)
   if left < 0 { fail Refusal.not_enough_stone }
   @channels[id] = channel
