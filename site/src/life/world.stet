@@ -40,6 +40,13 @@ pub type World {
   pub readonly past_years: List<Tally> = [],
   rng: Rng,
 }
+  // The yearbook has every eel that was carried to the camp, and no more spawners than went to sea.
+  claim @past_years.sum(year => year.taken) + @this_year.taken == @stock.at_camp
+  claim @past_years.sum(year => year.spawners) + @this_year.spawners <= @stock.gone_to_sea
+  // It has a page for each year that has ended.
+  claim @past_years.size == @days / year_days
+  // A trap never stands on dry land.
+  claim every id, _ in @stock.traps { @works.channels[id].bed is not none }
 
 // A wetland that nobody has worked on, with eels of all ages in the ponds that a creek leads to.
 pub fn World.new(seed: Int) -> World {
@@ -182,7 +189,7 @@ fn World.leave_for_sea(edit self, index: Size, mouth: RouteId) {
 
 fn World.begin_day(edit self) {
   @days += 1
-  if @day() == 0 { @past_years.push(replace(edit @this_year, Tally {})) }
+  if @days % year_days == 0 { @past_years.push(replace(edit @this_year, Tally {})) }
   if @day() % water.season_days == 0 { @traffic.begin(@season()) }
   @survey()
   @welcome_young()

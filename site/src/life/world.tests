@@ -4,7 +4,8 @@ import ../rules/places { routes }
 
 const year_seconds = F32(year_days / days_a_second)
 
-// The same wetland, with another yearbook.
+// The same wetland, with another yearbook. These two are for judging challenges, and not for
+// playing on, since the yearbook no longer agrees with the stock.
 pub fn with_past_years(world: World, years: [Tally]) -> World {
   World { ..world, past_years: years }
 }

@@ -13,6 +13,10 @@ pub data Tally {
 }
 
 pub fn Tally.add_catch(edit self, eels: [Eel]) {
+  claim @taken == old @taken + eels.size
+  claim @young_taken == old @young_taken + eels.count(eel => eel.length < 500)
+  claim @grams == old @grams + eels.sum(eel => eel.grams())
+
   @taken += eels.size
   @young_taken += eels.count(eel => eel.stage() == :young)
   @grams += eels.sum(eel => eel.grams())
