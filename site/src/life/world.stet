@@ -19,7 +19,7 @@ import ./yearbook { Tally }
 pub const days_a_second = 3
 
 // In a longer step, an eel could pass two landmarks at once.
-const longest_step: F32 = 0.125
+pub const longest_step: F32 = 0.125
 
 // The young arrive over this many days at the start of the flood, unless the wetland is full.
 const arrival_days = 45

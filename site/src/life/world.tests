@@ -46,6 +46,54 @@ test "through a year, eels keep to the water, and none reaches a pond that has n
   expect world.stock.gone_to_sea > 300
 }
 
+test "eels keep to the water as it falls to its lowest, in a drought" {
+  set_time_limit(120s)
+  var world = World(1)
+  basins = places.ponds.map(shapes.basin_of)
+  world.work(route_between(:moon, :heron), :cut(20))
+  world.advance(year_seconds * 3.5)
+  for _ in 0..6 {
+    world.advance(year_seconds / 12 - 0.1)
+    for eel in world.stock.swimming.filter(eel => eel.course is :in_pond(_)) {
+      expect relief.natural_height(eel.at, basins) < F32(world.level()) / 100
+    }
+  }
+
+  expect world.level() == 15 and world.waterways.at(:moon).eels > 100
+}
+
+test "fewer young come in the year after few silver eels got out, and only in that year" {
+  set_time_limit(120s)
+  var world = World(1)
+  world.advance(year_seconds)
+  for mouth in [0, 1] { world.work(mouth, :wall(190)) }
+  world.advance(year_seconds)
+  for mouth in [0, 1] { world.work(mouth, :remove(:wall)) }
+  world.advance(year_seconds * 2 + 1)
+
+  spawners = world.past_years[1].spawners
+  expect 0 < spawners < 300
+  expect world.past_years.map(year => year.arrived) == [720, 720, 120 + 2 * spawners, 720]
+}
+
+test "no more young come in once the wetland is full" {
+  var world = on_day(89)
+  for _ in 0..4990 { world.stock.admit(Eel { length: 600 }) }
+  world.advance(16)
+  expect world.this_year.arrived == 10
+}
+
+// Lava Pool is cut off in the Dry, and Frog Marsh isn't. A well fed eel gains 0.75 mm a day.
+test "eels grow at a quarter of the pace in a pond that's cut off, and at half in a double crowd" {
+  (pond, count, expected) =
+    each((Place.frog, 100, 15.0), (Place.lava, 100, 3.75), (Place.frog, 600, 7.5))
+  var world = with_eels(List.filled(count, Eel { length: 600, course: :in_pond(pond) }))
+  while world.days < 350 { world.advance(0.125) }
+  stayers = world.stock.swimming.filter(eel => eel.course == :in_pond(pond))
+  growth = F64(stayers.sum(eel => eel.length - 600)) / F64(stayers.size)
+  expect expected * 0.85 < growth < expected * 1.15
+}
+
 test "left alone, the wetland keeps thousands of eels through a drought" {
   set_time_limit(120s)
   var world = World(2)
