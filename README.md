@@ -18,20 +18,32 @@ On a phone or an upright tablet, the map takes the whole width, with the panel b
 All of the ponds share one water level, so a wall stops eels but doesn't dam water. An exit that's level with the water is open. Two ponds that are linked only to each other aren't marked. Eels in a pond that's cut off grow slowly, and none dies. Eels that are on their way when a channel is filled in may finish their swim over land. Nothing is saved, so a reload starts again.
 
 ## The rules that it keeps
-These are proved, in site/src/rules and site/src/life/challenges.stet:
-- **Every eel that enters is swimming, caught or gone to sea.** The three counts always add up to the number that entered. An eel is caught if it's in a trap or has been carried to the camp.
-- **A trap never holds an eel smaller than its weave,** even after the weave is changed. An eel that meets a trap is held exactly when it's at least as thick as the gaps and there's room. Gaps of 25 mm or more hold no young eel.
-- **A pond is marked as cut off only if every exit lies above the coming low water.** If nobody builds meanwhile, a marked pond has no way out on the last day before the rain, and an unmarked one has a way out on every day after the Rains.
-- Stone is never made, lost or overspent, and a channel or wall that's refused changes nothing.
-- "Take 600 kg in a year, with no young eels" is met exactly when the yearbook has a finished year with 600 kg or more and no young taken. Keeping the yearbook and ticking the list are only tested.
+These are proved, in site/src/rules and site/src/life. Each says where its proof stops.
+- **Every eel that enters is swimming, caught or gone to sea.** An eel is caught if it's in a trap or has been carried to the camp. The three counts always add up to the number that entered, and they're the same eels: each has a tag, which is always in just one place. Moving or feeding an eel never shrinks it or turns it into another.
+- **A trap never holds an eel smaller than its weave,** even after the weave is changed. An eel that meets a trap, in a creek or a cut channel, is held exactly when it's at least as thick as the gaps and there's room. Gaps of 25 mm or more hold no young eel, and no trap stands on dry land. That an eel meets the traps on its way is only tested.
+- **A pond is marked as cut off only if every exit lies above the coming low water.** If nobody builds meanwhile, a marked pond has no way out on the last day before the rain, and an unmarked one has a way out on every day after the Rains. The scene asks for rings round just this year's marked ponds. Drawing the rings, and the words on the labels, are only tested.
+- Stone is never made, lost or overspent, and a load does ten centimetres of digging or wall. A channel is refused only if it's above its creek's bed or stone is short, and a wall only if there's no channel, it's no higher than the bed or stone is short. Work on one route changes no other channel, and a job that's refused changes nothing. Turning a click into the right job is only tested.
+- An eel that reaches the sea counts as a spawner exactly when it's silver. The yearbook has a page for each finished year, and its eels taken add up to those at the camp. Which year an eel is entered under, its weight, and the young that arrive are only tested.
+- Each challenge is met exactly when the world's own numbers say so, as below. Keeping the trails, keeping the count of Moon Pond up to date, and ticking the list are only tested.
+
+| Challenge | Is met when |
+|-|-|
+| Moon Pond | the day's count has 100 eels or more in it |
+| 600 kg | a finished year has 600 kg or more, and no young taken |
+| No pond cut off | it's the Dry, the water is at the year's lowest, and every pond has an open exit |
+| The detour | the Rains are over, their trails show no eel going down Tea-tree Lagoon's mouth, and 200 silver eels or more have left by other mouths this year. It goes by the eels, and doesn't look for the wall |
+| The drought | no pond is cut off, as above, in year 4, 11, 18 and so on |
+| Three years | each of the last three finished years has 450 kg or more, no young taken, and 300 silver eels or more to sea |
+
+The proofs are about calls that return, and they trust Stet's models of the page and the GPU. Heights and weaves that aren't proved to be in range, and indexes, are checked as it runs.
 
 These are only tested:
-- That it's the same eels that go from one count to another, and not just the same number.
-- How eels move: that they meet the traps on their way, turn back at a closed channel, and stay in the water of their ponds. Also their growth, the trails and the yearbook.
+- How eels move: that they set out only by open channels, meet the traps on their way, turn back at a closed channel, and leave only at the sea. life/audit.tests follows every eel through each step of four years, three times, while a student builds at random, and works out the trails and the yearbook again.
+- That eels stay in the water of their ponds, even in a drought, that they grow slowly in a crowd or when cut off, and that fewer young come after a year of few spawners.
 - That each challenge can be met with the stone that there is.
 - That no challenge is met by just watching. The catches vary with the pace and the frame rate, so the tests watch for 4 years on Play and 30 on Fast at 60 frames a second, and for 14 years, three times at each pace, with uneven frames of 7 to 250 ms. Outside the tests, the wetland has been left for 140 years at each pace, at 4, 30, 60 and 144 frames a second. It met no challenge, and its best catch was 462 kg.
 - That the map and its warnings fit upright windows from 761 to 1,200 pixels wide.
-- That the picture and the words match the rules. Tests look at the pixels of the water, eels, stones, baskets, trails and rings, on a GPU that's drawn in software. It hasn't been tried on a real one.
+- That the picture and the words match the rules. Tests look at the pixels of the water, eels, stones, baskets, trails and rings, on a GPU that's drawn in software. They look at the rings in each of the four kinds of year. It hasn't been tried on a real GPU.
 
 ## The code
 In site/src, rules/ has most of what's proved, life/ moves the eels through the years, draw/ has the shaders, and page/ has the controls. Start with life/world.stet and draw/scene.stet.
