@@ -35,7 +35,7 @@ These are proved, in site/src/rules and site/src/life. Each says where its proof
 | The drought | no pond is cut off, as above, in year 4, 11, 18 and so on |
 | Three years | each of the last three finished years has 450 kg or more, no young taken, and 300 silver eels or more to sea |
 
-The proofs are about calls that return, and they trust Stet's models of the page and the GPU. Heights and weaves that aren't proved to be in range, and indexes, are checked as it runs.
+The proofs are about calls that return, and they trust Stet's models of the page and the GPU. An index or a range that isn't proved safe is checked as the page runs.
 
 These are only tested:
 - How eels move: that they set out only by open channels, meet the traps on their way, turn back at a closed channel, and leave only at the sea. life/audit.tests follows every eel through each step of four years, three times, while a student builds at random, and works out the trails and the yearbook again.
