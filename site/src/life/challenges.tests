@@ -185,6 +185,23 @@ test "silver eels that leave by the lagoon after the Rains don't count toward a 
   expect met == Set()
 }
 
+// Walls keep new eels out of the lagoon, so that by year 7 it has no silver ones left.
+test "a detour isn't met while the lagoon is open to the sea, even if no eel leaves by it" {
+  set_time_limit(120s)
+  var world = World.for_class(), met = Set<Challenge>()
+  world.work(route_between(:reed, :lagoon), :remove(:channel))
+  for pond in [Place.swamp, :sedge] { world.work(route_between(pond, :lagoon), :wall(200)) }
+  for year in 0..7 {
+    while world.days < year * 360 + 90 { play_frame(edit world, frame_on_fast, edit met) }
+    world.work(lagoon_mouth, :wall(200))
+    while world.days < year * 360 + 200 { play_frame(edit world, frame_on_fast, edit met) }
+    world.work(lagoon_mouth, :remove(:wall))
+  }
+
+  expect world.traffic.during(:rains)[lagoon_mouth].down == 0 and world.this_year.spawners > 200
+  expect not met.has(:detour)
+}
+
 // Every pond has an exit at this height or lower, and Moon Pond has none lower.
 fn linked_down_to(bed: water.Height, days: Size) -> World {
   var world = on_day(days)
