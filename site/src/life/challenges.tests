@@ -185,6 +185,24 @@ test "silver eels that leave by the lagoon after the Rains don't count toward a 
   expect met == Set()
 }
 
+// The Rains of year 2 are days 360 to 449. Their water passes 190 cm, and never reaches 200.
+test "a detour is met just when a wall stood above the water all through the Rains" {
+  set_time_limit(4m)
+  (built, removed) = (each(359, 361, 363), each(445, 449, 450))
+  (top, day_without) = (each(190, 200), each(0, 400))
+  var world = World.for_class(), was_walled_throughout = true
+  while world.days < 460 {
+    is_wanted = built <= world.days < removed and world.days != day_without
+    world.work(lagoon_mouth, if is_wanted { :wall(top) } else { :remove(:wall) })
+    world.advance(frame_on_fast)
+    if 360 <= world.days < 450 and (not is_wanted or world.level() >= top) {
+      was_walled_throughout = false
+    }
+  }
+
+  expect Challenge.detour.is_met(world) == was_walled_throughout
+}
+
 // Walls keep new eels out of the lagoon, so that by year 7 it has no silver ones left.
 test "a detour isn't met while the lagoon is open to the sea, even if no eel leaves by it" {
   set_time_limit(120s)
