@@ -24,14 +24,14 @@ These are proved, in site/src/rules and site/src/life. Each says where its proof
 - **A pond is marked as cut off only if every exit lies above the coming low water.** If nobody builds meanwhile, a marked pond has no way out on the last day before the rain, and an unmarked one has a way out on every day after the Rains. The scene asks for rings round just this year's marked ponds. Drawing the rings, and the words on the labels, are only tested.
 - Stone is never made, lost or overspent, and a load does ten centimetres of digging or wall. A channel is refused only if it's above its creek's bed or stone is short, and a wall only if there's no channel, it's no higher than the bed or stone is short. Work on one route changes no other channel, and a job that's refused changes nothing. Turning a click into the right job is only tested.
 - An eel that reaches the sea counts as a spawner exactly when it's silver. The yearbook has a page for each finished year, and its eels taken add up to those at the camp. Which year an eel is entered under, its weight, and the young that arrive are only tested.
-- Each challenge is met exactly when the world's own numbers say so, as below. Keeping the trails, keeping the count of Moon Pond up to date, and ticking the list are only tested.
+- Each challenge is met exactly when the world's own numbers say so, as below. Keeping the count of Moon Pond up to date and ticking the list are only tested.
 
 | Challenge | Is met when |
 |-|-|
 | Moon Pond | the day's count has 100 eels or more in it |
 | 600 kg | a finished year has 600 kg or more, and no young taken |
 | No pond cut off | it's the Dry, the water is at the year's lowest, and every pond has an open exit |
-| The detour | the Rains are over, their trails show no eel going down Tea-tree Lagoon's mouth, and 200 silver eels or more have left by other mouths this year. It goes by the eels, and doesn't look for the wall |
+| The detour | the Rains are over, a wall stood above the water at Tea-tree Lagoon's mouth all through them, and 200 silver eels or more have left by other mouths this year. So the wall has to go up before the year begins |
 | The drought | no pond is cut off, as above, in year 4, 11, 18 and so on |
 | Three years | each of the last three finished years has 450 kg or more, no young taken, and 300 silver eels or more to sea |
 

@@ -102,6 +102,9 @@ fn Audit.expect_step(edit self, before: World, world: World) {
   if is_new_day and world.days % 90 == 0 { @crossings.fill(Crossings {}) }
   if is_new_day and world.days % 360 == 0 { @years.push(Tally {}) }
   var tally = @years.pop() else panic("there's always a year")
+  if world.days % 360 < 90 and is_passable(world, places.lagoon_mouth) {
+    tally.was_lagoon_open_in_rains = true
+  }
 
   var unseen: List<Eel?> = List.filled(world.stock.entered, none)
   for eel in before.stock.swimming { unseen[eel.tag] = eel }

@@ -1,5 +1,5 @@
 // Things for a class to try, from the easiest to the hardest.
-import ../rules/places { Place, lagoon_mouth }
+import ../rules/places { Place }
 import ../rules/water
 import ./world { World }
 import ./yearbook { Tally, enough_spawners }
@@ -32,12 +32,12 @@ pub fn Challenge.is_met(self, world: World) -> Bool {
   claim if self == :all_linked { result == is_all_linked }
   claim if self == :drought { result == (is_all_linked and world.days / 360 % 7 == 3) }
 
-  // The Rains are over, and no eel went down the lagoon's mouth in them. Any that leave by it
-  // later don't count.
+  // The Rains are over, and the lagoon's mouth was closed all through them. Any eels that leave by
+  // it later don't count.
   claim if self == :detour {
     result
       == (world.days % 360 >= 90
-        and world.traffic.during(:rains)[lagoon_mouth].down == 0
+        and not world.this_year.was_lagoon_open_in_rains
         and world.this_year.spawners - world.this_year.spawners_by_lagoon >= 200)
   }
 
@@ -75,7 +75,7 @@ fn is_linked_at_low_water(world: World) -> Bool {
 }
 
 fn has_detoured(world: World) -> Bool {
-  by_lagoon = world.traffic.during(:rains)[lagoon_mouth].down
+  was_walled_off = world.season() != :rains and not world.this_year.was_lagoon_open_in_rains
   by_other_ways = world.this_year.spawners - world.this_year.spawners_by_lagoon
-  world.season() != :rains and by_lagoon == 0 and by_other_ways >= 200
+  was_walled_off and by_other_ways >= 200
 }

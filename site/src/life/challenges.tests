@@ -1,6 +1,6 @@
 import random
 import ../rules/eel { Eel }
-import ../rules/places { RouteId, route_between }
+import ../rules/places { RouteId, lagoon_mouth, route_between }
 import ../rules/trap { Weave }
 import ./world { on_day, with_eels, with_past_years, with_spawners }
 

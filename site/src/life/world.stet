@@ -117,8 +117,16 @@ pub fn World.advance(edit self, seconds: F32) {
 }
 
 fn World.step(edit self, seconds: F32) {
+  // The year remembers each step of its Rains in which the lagoon was open to the sea.
+  claim @this_year.was_lagoon_open_in_rains
+    == ((old @this_year.was_lagoon_open_in_rains and @days / 360 == old @days / 360)
+      or (@days % 360 < 90 and @works.is_open(lagoon_mouth, @level())))
+
   @seconds += seconds
   if F64(@days + 1) <= @seconds * F64(days_a_second) { @begin_day() }
+  if @season() == :rains and @works.is_open(lagoon_mouth, @level()) {
+    @this_year.was_lagoon_open_in_rains = true
+  }
 
   // The last eel takes the index of one that leaves, so the later ones are dealt with first.
   for meeting in reverse @swim(seconds) { @settle(meeting) }

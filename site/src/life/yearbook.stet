@@ -10,6 +10,7 @@ pub data Tally {
   taken: Int = 0,
   young_taken: Int = 0,
   grams: Int = 0,
+  was_lagoon_open_in_rains: Bool = false,
 }
 
 pub fn Tally.add_catch(edit self, eels: [Eel]) {
