@@ -32,3 +32,58 @@ test "a right click on a dotted line cuts no channel" {
   click_on(tab, site)
   expect tab.is_visible("65 loads of stone left")
 }
+
+type Gesture = hover | right_click | drag | wheel | finger_drag | two_fingers | broken_touch
+
+fn make_gesture(tab: BrowserTab, gesture: Gesture, at: Vec2) {
+  (map, (x, y)) = (css("canvas"), pixel_of(tab, at))
+  point_to(tab, at)
+  match gesture {
+    :hover => wait(1s)
+    :right_click => tab.right_click(map)
+    :drag => {
+      tab.pointer_down()
+      tab.point_at(map, x + 40, y)
+      tab.point_at(map, x, y)
+      tab.pointer_up()
+    }
+    :wheel => tab.scroll_by(map, 0, 100)
+    :finger_drag => {
+      tab.finger_down(map, x + 40, y)
+      tab.finger_move(map, x, y)
+      tab.finger_up()
+    }
+    :two_fingers => {
+      for finger in 1..=2 { tab.finger_down(map, x, y + F64(finger), finger: finger) }
+      for finger in 1..=2 { tab.finger_up(finger: finger) }
+    }
+    :broken_touch => {
+      tab.finger_down(map, x, y)
+      tab.cancel_touch()
+    }
+  }
+}
+
+fn caption_at(tab: BrowserTab, at: Vec2) -> List<Text> {
+  point_to(tab, at)
+  tab.texts(css(".hint"))
+}
+
+// Each tool has work to do on this creek, and the caption gives its bed, its wall and its trap.
+test "with any tool, a click changes a route, and no other gesture does" {
+  set_time_limit(4m)
+  tab = open_paused()
+  site = curves[route_between(:swamp, :lagoon)].point(0.5)
+  tab.type("Height of the bed", "0")
+  for tool in ["Channel", "Wall", "Trap", "Remove"] {
+    tab.click(tool)
+    before = caption_at(tab, site)
+    for gesture in Gesture.all {
+      make_gesture(tab, gesture, site)
+      expect (gesture, caption_at(tab, site)) == (gesture, before)
+    }
+
+    click_on(tab, site)
+    expect caption_at(tab, site) != before
+  }
+}
