@@ -13,6 +13,9 @@ import ./picture { Picture }
 import ./tools
 import ./viewport { Viewport, closest_zoom }
 
+// A finger or a pen counts as this button too. The others are left to the browser.
+const main_button = 0
+
 var frame = Viewport {}
 var pointers = gestures.Pointers.new()
 
@@ -38,7 +41,7 @@ pub view WetlandMap() {
   <div class="map">
     <Picture
       outlook={@outlook}
-      on.pointerdown={@pointers.press(event)}
+      on.pointerdown={if event.button == main_button { @pointers.press(event) }}
       on.pointermove={move(event)}
       on.pointerup={lift(event)}
       on.pointercancel={@pointers.cancel(event)}

@@ -33,6 +33,15 @@ test "a right click on a dotted line cuts no channel" {
   expect tab.is_visible("65 loads of stone left")
 }
 
+test "a tap on a dotted line cuts a channel" {
+  set_time_limit(2m)
+  tab = open_paused()
+  (x, y) = pixel_of(tab, curves[route_between(:moon, :heron)].point(0.5))
+  tab.finger_down(css("canvas"), x, y)
+  tab.finger_up()
+  expect tab.is_visible("65 loads of stone left")
+}
+
 type Gesture = hover | right_click | drag | wheel | finger_drag | two_fingers | broken_touch
 
 fn make_gesture(tab: BrowserTab, gesture: Gesture, at: Vec2) {
