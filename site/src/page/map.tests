@@ -96,3 +96,31 @@ test "with any tool, a click changes a route, and no other gesture does" {
     expect caption_at(tab, site) != before
   }
 }
+
+// Tabs from the bar through the map, and stops once the caption has these words.
+fn tab_to_caption(tab: BrowserTab, words: Str) -> Bool {
+  tab.focus("Start again")
+  while tab.count(css(".panel :focus")) == 0 {
+    tab.press("tab")
+    if tab.has_text(css(".hint"), words) { return true }
+  }
+
+  false
+}
+
+test "the keyboard can find out how many eels Moon Pond has" {
+  set_time_limit(2m)
+  expect tab_to_caption(open_paused(), "Moon Pond. It has 0 eels")
+}
+
+test "the keyboard can take a wall away, and leave the trap beside it with its eels" {
+  set_time_limit(2m)
+  tab = open_paused()
+  tab.click("Wall")
+  tab.press_in("Wall: Great Swamp to Tea-tree Lagoon", "enter")
+  tab.click("Remove")
+  expect tab_to_caption(tab, "holds 3 of 24. Click to remove the wall.")
+  tab.press("enter")
+  expect tab.is_visible("Bed at 10 cm, open now. Its 45 mm trap holds 3 of 24.")
+  expect tab.is_focused("Remove: Great Swamp to Tea-tree Lagoon")
+}
