@@ -1,7 +1,7 @@
 // What the pointer and the keyboard can do on the map.
 import shading { Vec2 }
 import test_tabs { BrowserTab, css, open_tab, wait }
-import ../life/shapes { curves }
+import ../life/shapes { basin_of, curves }
 import ../looking { click_on, pixel_of }
 import ../rules/places { route_between }
 
@@ -123,4 +123,30 @@ test "the keyboard can take a wall away, and leave the trap beside it with its e
   tab.press("enter")
   expect tab.is_visible("Bed at 10 cm, open now. Its 45 mm trap holds 3 of 24.")
   expect tab.is_focused("Remove: Great Swamp to Tea-tree Lagoon")
+}
+
+fn captions_by_pointer(tab: BrowserTab) -> Set<Text> {
+  points = places.ponds.map(pond => basin_of(pond).center)
+    + curves.flat_map(curve => [0.4, 0.6].map(along => curve.point(F32(along))))
+  Set.of(points.flat_map(at => caption_at(tab, at)))
+}
+
+// The caption says all that the map can tell, and what a click would do.
+test "with any tool, Tab reaches every caption that the pointer does" {
+  set_time_limit(8m)
+  tab = open_paused()
+  tab.click("Wall")
+  tab.press_in("Wall: Great Swamp to Tea-tree Lagoon", "enter")
+  for tool in ["Channel", "Wall", "Trap", "Remove"] {
+    tab.click(tool)
+    var unreached = captions_by_pointer(tab)
+    expect unreached.size >= places.ponds.size + curves.size
+    tab.focus("Start again")
+    while tab.count(css(".panel :focus")) == 0 {
+      tab.press("tab")
+      for caption in tab.texts(css(".hint")) { _ = unreached.swap_remove(caption) }
+    }
+
+    expect unreached == Set()
+  }
 }
