@@ -12,6 +12,13 @@ import ../rules/works { Refusal }
 // `along` says where on the route, since it may have both a wall and a trap.
 pub type Target = pond(Place) | route(id: RouteId, along: F32)
 
+pub fn Target.position(self) -> Vec2 {
+  match self {
+    :pond(pond) => basin_of(pond).center
+    :route(id, along) => curves[id].point(along)
+  }
+}
+
 pub fn target_at(at: Vec2) -> Target? {
   for pond in places.ponds {
     if (at - basin_of(pond).center).length() < basin_of(pond).radius { return :pond(pond) }

@@ -3,9 +3,9 @@ import page
 import extra/gestures { Motion }
 import extra/zoomable/buttons { Buttons }
 import ../draw/scene { Outlook }
-import ../life/shapes { curves }
+import ../life/shapes { sill_along }
 import ../rules/places { route_count, routes }
-import ./advice
+import ./advice { Target }
 import ./game
 import ./hint { Hint }
 import ./labels { Labels }
@@ -59,20 +59,46 @@ pub view WetlandMap() {
   </div>
 }
 
-// A button on each route, for those who use a keyboard or a screen reader.
+// Buttons on the routes and ponds, for those who use a keyboard or a screen reader.
 view Sites() {
   for id in 0..route_count {
-    at = @frame.to_screen(curves[id].point(0.5))
-    <button
-      class="site plain"
-      aria-label="{tools.tool.title}: {routes[id].title()}"
-      style.left="{at.x}px"
-      style.top="{at.y}px"
-      on.focus={tools.point_at(:route(id, 0.5))}
-      on.blur={tools.point_at(none)}
+    title = routes[id].title()
+
+    // Remove takes a route's trap first, so a wall beside one needs a button of its own.
+    if tools.job_at(id, sill_along) != tools.job_at(id, 0.5) {
+      <Site
+        label="Remove the wall: {title}"
+        target={:route(id, sill_along)}
+        on.click={
+          tools.use_on(id, sill_along)
+          Window.focus("route-{id}")
+        }
+      />
+    }
+    <Site
+      id="route-{id}"
+      label="{tools.tool.title}: {title}"
+      target={:route(id, 0.5)}
       on.click={tools.use_on(id, 0.5)}
-    ></button>
+    />
   }
+  for pond in places.ponds {
+    <Site label="Look at {pond.title}" target={:pond(pond)} on.click={tools.point_at(:pond(pond))}/>
+  }
+}
+
+view Site(label: Str, target: Target, ...button) {
+  live at = @frame.to_screen(target.position())
+
+  <button
+    class="site plain"
+    aria-label={label}
+    style.left="{@at.x}px"
+    style.top="{@at.y}px"
+    on.focus={tools.point_at(target)}
+    on.blur={tools.point_at(none)}
+    ...
+  ></button>
 }
 
 fn move(event: PointerEvent) {

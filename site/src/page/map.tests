@@ -102,7 +102,7 @@ fn tab_to_caption(tab: BrowserTab, words: Str) -> Bool {
   tab.focus("Start again")
   while tab.count(css(".panel :focus")) == 0 {
     tab.press("tab")
-    if tab.has_text(css(".hint"), words) { return true }
+    if tab.texts(css(".hint")).any(caption => caption.contains(words)) { return true }
   }
 
   false
