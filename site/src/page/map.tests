@@ -150,3 +150,12 @@ test "with any tool, Tab reaches every caption that the pointer does" {
     expect unreached == Set()
   }
 }
+
+test "on a map that's zoomed in, the route that the keyboard reaches can be seen" {
+  set_time_limit(2m)
+  tab = open_paused()
+  for _ in 0..2 { tab.click("Zoom in") }
+  route = "Channel: Moon Pond to Heron Pool"
+  tab.focus(route)
+  expect tab.bounding_box(route).overlaps(tab.bounding_box(css("canvas")))
+}
