@@ -1,8 +1,8 @@
 // How the map and the panel share windows of different shapes.
 import shading { vec2 }
-import test_tabs { BoundingBox, BrowserTab, css, open_tab, wait }
+import test_tabs { BrowserTab, css, open_tab, wait }
 import ./life/shapes { basin_of, curves }
-import ./looking { click_on, color_of, colors_around, is_chalk, is_water, open_with_gpu, pixel_of }
+import ./looking { click_on, color_of, colors_around, encloses, is_chalk, is_water, open_with_gpu, pixel_of }
 import ./rules/places { route_between }
 
 with test_tabs
@@ -13,11 +13,6 @@ fn open_at(width: Int, height: Int) -> BrowserTab {
   tab.resize(width, height)
   wait(500ms)
   tab
-}
-
-fn encloses(outer: BoundingBox, inner: BoundingBox) -> Bool {
-  outer.x <= inner.x <= outer.x + outer.width - inner.width
-    and outer.y <= inner.y <= outer.y + outer.height - inner.height
 }
 
 // A small map shrinks the warnings to nothing and keeps their text, so this goes by their size.

@@ -1,6 +1,6 @@
 // Helpers for tests that look at the picture.
 import shading { Vec2 }
-import test_tabs { BrowserTab, TestColor, css, open_blank_tab, wait }
+import test_tabs { BoundingBox, BrowserTab, TestColor, css, open_blank_tab, wait }
 import ./draw/marks
 import ./life/shapes { basin_of, map_size }
 import ./rules/places { Place }
@@ -65,6 +65,11 @@ pub fn click_on(tab: BrowserTab, at: Vec2) {
   tab.pointer_down()
   tab.pointer_up()
   wait(500ms)
+}
+
+pub fn encloses(outer: BoundingBox, inner: BoundingBox) -> Bool {
+  outer.x <= inner.x <= outer.x + outer.width - inner.width
+    and outer.y <= inner.y <= outer.y + outer.height - inner.height
 }
 
 pub fn is_water(color: TestColor) -> Bool { color.b > color.r + 15 }

@@ -2,7 +2,7 @@
 import shading { Vec2 }
 import test_tabs { BrowserTab, css, open_tab, wait }
 import ../life/shapes { basin_of, curves }
-import ../looking { click_on, pixel_of }
+import ../looking { click_on, encloses, pixel_of }
 import ../rules/places { route_between }
 
 with test_tabs
@@ -158,4 +158,22 @@ test "on a map that's zoomed in, the route that the keyboard reaches can be seen
   route = "Channel: Moon Pond to Heron Pool"
   tab.focus(route)
   expect tab.bounding_box(route).overlaps(tab.bounding_box(css("canvas")))
+}
+
+test "at every zoom, whatever Tab reaches on the map is wholly in view" {
+  set_time_limit(4m)
+  tab = open_paused()
+  map = tab.bounding_box(css("canvas"))
+  for presses in 0..4 {
+    if presses > 0 { tab.click("Zoom in") }
+    tab.focus("Start again")
+    tab.press("tab")
+    expect tab.count(css(".map :focus")) == 1
+    while tab.count(css(".map :focus")) == 1 {
+      expect encloses(map, tab.bounding_box(css(".map :focus")))
+      tab.press("tab")
+    }
+  }
+
+  expect tab.is_disabled("Zoom in")
 }
