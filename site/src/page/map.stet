@@ -95,7 +95,10 @@ view Site(label: Str, target: Target, ...button) {
     aria-label={label}
     style.left="{@at.x}px"
     style.top="{@at.y}px"
-    on.focus={tools.point_at(target)}
+    on.focus={
+      tools.point_at(target)
+      @frame.center_on(target.position())
+    }
     on.blur={tools.point_at(none)}
     ...
   ></button>

@@ -31,10 +31,25 @@ pub fn Viewport.follow(edit self, motion: Motion) {
   @zoom.follow(motion, across, down, closest_zoom)
 }
 
+// Brings a place as near to the middle as the map's edges allow.
+pub fn Viewport.center_on(edit self, at: Vec2) {
+  now = @to_screen(at).to_f64()
+  @follow(Motion { x: now.x, y: now.y, dx: @width / 2 - now.x, dy: @height / 2 - now.y })
+}
+
 test "a zoom keeps the same place under the pointer" {
   var viewport = Viewport { width: 1020, height: 730 }
   expect viewport.to_map(300, 200) == vec2(60, 40)
   viewport.follow(Motion { x: 300, y: 200, scale: 3 })
   expect viewport.scale() == 15
   expect (viewport.to_screen(vec2(60, 40)) - vec2(300, 200)).length() < 0.1
+}
+
+test "a place comes to the middle of a map that's zoomed in, and a whole map stays still" {
+  var viewport = Viewport { width: 1020, height: 730 }
+  viewport.center_on(vec2(170, 40))
+  expect viewport.to_map(0, 0) == vec2(0, 0)
+  viewport.follow(Motion { x: 0, y: 0, scale: 4 })
+  viewport.center_on(vec2(170, 40))
+  expect (viewport.to_map(510, 365) - vec2(170, 40)).length() < 0.1
 }
