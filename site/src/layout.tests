@@ -2,7 +2,9 @@
 import shading { vec2 }
 import test_tabs { BrowserTab, css, open_tab, wait }
 import ./life/shapes { basin_of, curves }
-import ./looking { click_on, color_of, colors_around, encloses, is_chalk, is_water, open_with_gpu, pixel_of }
+import ./looking {
+  click_on, color_of, colors_around, encloses, is_chalk, is_water, open_with_gpu, pixel_of,
+}
 import ./rules/places { route_between }
 
 with test_tabs
@@ -72,4 +74,12 @@ test "in a wide window the panel is beside the map" {
   (map, panel) = (tab.bounding_box(css("canvas")), tab.bounding_box(css(".panel")))
   expect panel.x == map.x + map.width and panel.y == map.y
   expect is_warning_readable(tab, "Reed Pond will be cut off")
+}
+
+test "Sedge Hollow's warning isn't cut short by the edge of a tablet" {
+  set_time_limit(2m)
+  tab = open_at(1024, 768)
+  tab.click("Wall")
+  tab.press_in("Wall: Sedge Hollow to Tea-tree Lagoon", "enter")
+  expect is_warning_readable(tab, "Sedge Hollow will be cut off")
 }
