@@ -83,3 +83,32 @@ test "Sedge Hollow's warning isn't cut short by the edge of a tablet" {
   tab.press_in("Wall: Sedge Hollow to Tea-tree Lagoon", "enter")
   expect is_warning_readable(tab, "Sedge Hollow will be cut off")
 }
+
+// Each pond's label is then as long as it can be.
+fn leave_every_pond_to_be_cut_off(tab: BrowserTab) {
+  tab.type("Height of the bed", "100")
+  tab.press_in("Channel: Moon Pond to Heron Pool", "enter")
+  tab.click("Wall")
+  tab.type("Height of the wall", "50")
+  for route in places.routes {
+    if route.creek is some(bed) and bed < 50 { tab.press_in("Wall: {route.title()}", "enter") }
+  }
+
+  expect tab.texts(css(".marked")) == places.ponds.map(pond => "{pond.title} will be cut off")
+}
+
+test "from a phone to a wide screen, every pond's label is on the map, and clear of the others" {
+  set_time_limit(8m)
+  tab = open_at(1366, 768)
+  tab.click("Pause")
+  leave_every_pond_to_be_cut_off(tab)
+  for width in 320..=1400 by 45 {
+    for height in [600, 768, 1280] {
+      tab.resize(width, height)
+      wait(500ms)
+      (map, labels) = (tab.bounding_box(css("canvas")), tab.bounding_boxes(css(".marked")))
+      expect (width, height, labels.count(label => encloses(map, label))) == (width, height, 11)
+      expect labels.all(label => labels.count(other => other.overlaps(label)) == 1)
+    }
+  }
+}
