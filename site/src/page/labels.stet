@@ -5,6 +5,10 @@ import ../rules/places
 import ./game
 import ./viewport { Viewport }
 
+// In the map's units. The westernmost ponds are half this far from its edge, so a wider label
+// wraps.
+const widest_label: F32 = 37
+
 pub view Labels(viewport: Viewport) {
   live marked = game.wetland.works.marked_in(game.wetland.year())
   live cut_off = game.wetland.works.cut_off_at(game.wetland.level())
@@ -12,11 +16,17 @@ pub view Labels(viewport: Viewport) {
   <ul class="labels" class.tiny={viewport.scale() < 3} aria-label="Ponds">
     for pond in places.ponds {
       at = viewport.to_screen(shapes.basin_of(pond).point(-pi / 2, 1.08))
-      <li class.marked={@marked.has(pond)} style.left="{at.x}px" style.top="{at.y}px">
+      <li
+        class.marked={@marked.has(pond)}
+        style.left="{at.x}px"
+        style.top="{at.y}px"
+        style.max-width="{widest_label * viewport.scale()}px"
+      >
         <b>{pond.title}</b>
         if @marked.has(pond) {
+          " "
           <span>
-            if @cut_off.has(pond) { " is cut off" } else { " will be cut off" }
+            if @cut_off.has(pond) { "is cut off" } else { "will be cut off" }
           </span>
         }
       </li>
