@@ -15,7 +15,7 @@ It's inspired by the ancient eel farming of the Gunditjmara people, at Budj Bim 
 
 On a phone or an upright tablet, the map takes the whole width, with the panel below it. In a wide window the panel is beside the map. On a small map, a marked pond's label is orange but has just its name.
 
-All of the ponds share one water level, so a wall stops eels but doesn't dam water. An exit that's level with the water is open. Two ponds that are linked only to each other aren't marked. Eels in a pond that's cut off grow slowly, and none dies. Eels that are on their way when a channel is filled in may finish their swim over land. Nothing is saved, so a reload starts again.
+All of the ponds share one water level, so a wall stops eels but doesn't dam water. An exit that's level with the water is open. Two ponds that are linked only to each other aren't marked. Eels in a pond that's cut off grow slowly, and none dies. Eels that are on their way when a channel is filled in may finish their swim over land. Nothing is saved, so a reload starts again. Once you've built something, the browser asks first.
 
 ## The rules that it keeps
 These are proved, in site/src/rules and site/src/life. Each says where its proof stops.

@@ -1,4 +1,5 @@
 // The world that the page shows, and its clock. It runs with or without a GPU.
+import router
 import widgets/toasts
 import ../life/challenges { Challenge }
 import ../life/jobs { Job }
@@ -15,16 +16,29 @@ pub table Pace | title: Str | speed: F64 {
 pub var wetland = World.for_class()
 pub var pace = Pace.usual
 pub var challenges_met = Set<Challenge>()
+var has_built = false
 
 // The season whose trails are drawn, or none for whichever it is now.
 pub var trail_season: Season? = none
 
-pub fn work(id: RouteId, job: Job) { @wetland.work(id, job) }
+pub fn work(id: RouteId, job: Job) {
+  @wetland.work(id, job)
+  @has_built = true
+}
+
 pub fn set_pace(chosen: Pace) { @pace = chosen }
 pub fn show_trails(season: Season?) { @trail_season = season }
 
 pub fn start_again() {
   (@wetland, @challenges_met, @trail_season) = (World.for_class(), Set(), none)
+  @has_built = false
+}
+
+// Nothing is saved, so leaving the page loses as much as starting again does.
+task guard_work {
+  run while @has_built
+
+  await router.ask_before_leaving("Leave the wetland? Your work will be lost.")
 }
 
 // A hidden tab gets no frames, so the gap between two is limited.
