@@ -40,6 +40,7 @@ pub fn Scene.new() -> Scene { Scene { plants: Plants() } }
 
 pub fn Scene.draw(edit self, canvas: HTMLCanvasElement, world: World, outlook: Outlook) {
   // The rings go round the ponds that the rules mark for this year, and no others.
+  claim marks.draw called
   claim before marks.draw(ponds: ringed) { ringed == world.works.marked_in(world.year()) }
 
   @follow_water(world)

@@ -83,6 +83,14 @@ pub fn World.work(edit self, id: RouteId, job: Job) {
   claim if fails { identical(self, old self) }
   claim @stock.at_camp == old @stock.at_camp and @stock.gone_to_sea == old @stock.gone_to_sea
 
+  // A job changes no channel but its own, and leaves that at the height that was chosen.
+  claim every other: RouteId {
+    other == id or identical(@works.channels[other], (old @works).channels[other])
+  }
+
+  claim if succeeds and job is :cut(bed) { @works.channels[id].bed == bed }
+  claim if succeeds and job is :wall(top) { @works.channels[id].wall == top }
+
   // The eels sense the change at once.
   claim if succeeds { @waterways.is_open(id) == @works.is_open(id, @level()) }
 
