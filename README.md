@@ -8,6 +8,14 @@ It's inspired by the ancient eel farming of the Gunditjmara people, at Budj Bim 
 
     stet run    # serves it at http://127.0.0.1:8080
 
+## Open questions for the owner
+The spec doesn't settle these. Each says what the page does today.
+- **Should a pond count as cut off when it has no way to the sea?** It's marked only when all of its own exits are closed, so two ponds that are linked only to each other aren't. With both mouths walled, "no pond cut off" can be met while none of the eleven reaches the sea.
+- **Should the links have to be there before low water?** Both low-water challenges can be met by cutting the channels on the year's last day, after the ponds have been cut off for months.
+- **Should work be saved?** It isn't, and the first drought's low water is nearly eight minutes in on Play. The browser asks before a reload, but a tablet that drops the tab doesn't.
+- **Should a channel be filled in while eels are in it?** It can be, and they finish their swim over land. At a mouth in the Flood, that can be 200 eels for a week. None is lost.
+- **Should a first tap only look?** On a touch screen, a tap on a route uses the tool at once, before its numbers or the cost have been shown.
+
 ## What you can do
 - **Build.** Choose a tool, and click a route or reach it with Tab. Cut a channel at the height you choose, put a low wall across one, or set a basket trap and choose its weave. Stone is limited, and comes back when you remove something.
 - **Read the map.** An orange ring marks a pond that will be cut off before the next rain. Silver trails show this season's routes, and the top bar recalls the other seasons'. Point at a pond or a route for its numbers, or reach it with Tab. Zoom in to see the eels in a trap, and then drag the map, or let it follow Tab.
@@ -15,7 +23,7 @@ It's inspired by the ancient eel farming of the Gunditjmara people, at Budj Bim 
 
 On a phone or an upright tablet, the map takes the whole width, with the panel below it. In a wide window the panel is beside the map. On a small map, a marked pond's label is orange but has just its name.
 
-All of the ponds share one water level, so a wall stops eels but doesn't dam water. An exit that's level with the water is open. Two ponds that are linked only to each other aren't marked. Eels in a pond that's cut off grow slowly, and none dies. Eels that are on their way when a channel is filled in may finish their swim over land. Nothing is saved, so a reload starts again. Once you've built something, the browser asks first.
+All of the ponds share one water level, so a wall stops eels but doesn't dam water. An exit that's level with the water is open. Eels in a pond that's cut off grow slowly, and none dies. Nothing is saved, so a reload starts again. Once you've built something, the browser asks first.
 
 ## The rules that it keeps
 These are proved, in site/src/rules and site/src/life. Each says where its proof stops.
