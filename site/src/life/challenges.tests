@@ -247,6 +247,96 @@ test links_met {
   15, 3 * 360 + 300 => []
 }
 
+// A class's wetland, and the challenges that the page would have ticked so far.
+data Lesson { world: World, met: Set<Challenge> = Set() }
+
+fn Lesson.new() -> Lesson { Lesson { world: World.for_class() } }
+
+// Days are counted from 0, so a year's Dry is its days 270 to 359.
+fn Lesson.play_until(edit self, days: Size) {
+  while @world.days < days { play_frame(edit @world, frame_on_fast, edit @met) }
+}
+
+fn Lesson.cut(edit self, ids: [RouteId], bed: water.Height) {
+  for id in ids { @world.work(id, :cut(bed)) }
+}
+
+fn Lesson.low_water_ticks(self) -> List<Challenge> {
+  [Challenge.all_linked, :drought].filter(challenge => @met.has(challenge))
+}
+
+const moon_link = route_between(:moon, :heron)
+
+const five_links = [
+  route_between(:reed, :swamp),
+  route_between(:lava, :reed),
+  route_between(:spring, :swamp),
+  moon_link,
+  route_between(:duck, :swan),
+]
+
+test "links cut on the Ebb's last day count as the year ends, with or without a way to the sea" {
+  set_time_limit(120s)
+  var lesson = Lesson()
+  lesson.play_until(269)
+  lesson.cut(five_links, 40)
+  expect lesson.world.works.stone_left == 44
+
+  is_walled = each(false, true)
+  if is_walled { lesson.world.work(lagoon_mouth, :wall(50)) }
+  lesson.play_until(359)
+  expect lesson.world.waterways.at(:sea).exits.is_empty() == is_walled
+  expect lesson.low_water_ticks() == []
+  lesson.play_until(360)
+  expect lesson.low_water_ticks() == [:all_linked]
+}
+
+test "links cut on the Dry's second day, or its last, only count for the year after" {
+  set_time_limit(120s)
+  var lesson = Lesson()
+  lesson.play_until(each(271, 359))
+  lesson.cut(five_links, 40)
+  lesson.play_until(719)
+  expect lesson.low_water_ticks() == []
+  lesson.play_until(720)
+  expect lesson.low_water_ticks() == [:all_linked]
+}
+
+test "a wall that cuts a pond off for a day spoils the Dry, and one within a pause doesn't" {
+  set_time_limit(120s)
+  var lesson = Lesson()
+  lesson.cut(five_links, 40)
+  lesson.play_until(280)
+  lesson.world.work(moon_link, :wall(120))
+
+  // The page's frames go on while it's paused, and take none of the world's time.
+  is_paused = each(false, true)
+  if is_paused { play_frame(edit lesson.world, 0, edit lesson.met) } else { lesson.play_until(281) }
+  lesson.world.work(moon_link, :remove(:wall))
+  lesson.play_until(360)
+  expect lesson.low_water_ticks() == if is_paused { [:all_linked] } else { [] }
+}
+
+test "a drought's links count if they're cut on the Ebb's last day, and not on the year's" {
+  set_time_limit(120s)
+  links = [
+    route_between(:sedge, :lagoon),
+    route_between(:lava, :reed),
+    route_between(:frog, :swamp),
+    route_between(:spring, :swamp),
+    moon_link,
+    route_between(:duck, :swan),
+  ]
+
+  day = each(269, 359)
+  var lesson = Lesson()
+  lesson.play_until(3 * 360 + day)
+  lesson.cut(links, 10)
+  expect lesson.world.works.stone_left == 34
+  lesson.play_until(4 * 360)
+  expect lesson.low_water_ticks() == if day == 269 { [:all_linked, :drought] } else { [] }
+}
+
 test "every challenge can be met with the stone that there is" {
   set_time_limit(120s)
   var world = World.for_class()
