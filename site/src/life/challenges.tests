@@ -337,6 +337,59 @@ test "a drought's links count if they're cut on the Ebb's last day, and not on t
   expect lesson.low_water_ticks() == if day == 269 { [:all_linked, :drought] } else { [] }
 }
 
+// This goes by the heights alone, apart from the world's own code.
+fn is_any_pond_cut_off(world: World, days: Size) -> Bool {
+  level = water.Year.numbered(days / 360).level_on(days % 360)
+  var linked = Set<Place>()
+  for id, channel in world.works.channels {
+    if channel.bed is some(bed) and bed <= level and (channel.wall else 0) <= level {
+      for place in [places.routes[id].from, places.routes[id].to] { linked.add(place) }
+    }
+  }
+
+  places.ponds.any(pond => not linked.has(pond))
+}
+
+// Every pond is linked, but once a year a wall stands on a link for a few frames, often as the Dry
+// begins or ends. The walls at the mouths keep eels out, which makes the years quick.
+test "whenever a wall comes and goes, a Dry counts just if no pond was cut off at any moment of it" {
+  set_time_limit(8m)
+  var world = on_day(0), rng = random.new(each(0..40)), spoiled_years = Set<Int>()
+  links: List<RouteId> = [6, 9, 11, 14, 17, 21, 23]
+  for id in links { world.work(id, :cut(10)) }
+  for mouth in [0, 1] { world.work(mouth, :wall(200)) }
+
+  for year in 0..12 {
+    wall_day = F64(year * 360 + [270, 360, rng.between(200, 360)][rng.below(3)]) - rng.float()
+    (link, top) = (links[rng.below(links.size)], rng.between(2, 20) * 10)
+    var frames_left = [1, 1, 2, 5, 40][rng.below(5)]
+    while frames_left > 0 {
+      days_to_wait = wall_day - world.seconds * 3
+      if days_to_wait <= 0 {
+        world.work(link, :wall(top))
+        frames_left -= 1
+      }
+
+      // A frame is paused, or short, or as long as one on Fast can be.
+      seconds = F32(if days_to_wait > 5 { 1500 } else { [0, 20, 100, 300][rng.below(4)] }) / 1000
+      first_day = world.days
+      world.advance(seconds)
+      for day in first_day..=world.days {
+        if seconds > 0 and day % 360 >= 270 and is_any_pond_cut_off(world, day) {
+          spoiled_years.add(day / 360)
+        }
+      }
+
+      kept =
+        List.filled_by(world.days / 360, number => number).filter(n => not spoiled_years.has(n))
+      expect Challenge.all_linked.is_met(world) == not kept.is_empty()
+      expect Challenge.drought.is_met(world) == (kept.has(3) or kept.has(10))
+    }
+
+    world.work(link, :remove(:wall))
+  }
+}
+
 test "every challenge can be met with the stone that there is" {
   set_time_limit(120s)
   var world = World.for_class()
