@@ -11,7 +11,6 @@ It's inspired by the ancient eel farming of the Gunditjmara people, at Budj Bim 
 ## Open questions for the owner
 The spec doesn't settle these. Each says what the page does today.
 - **Should a pond count as cut off when it has no way to the sea?** It's marked only when all of its own exits are closed, so two ponds that are linked only to each other aren't. With both mouths walled, "no pond cut off" can be met while none of the eleven reaches the sea.
-- **Should the links have to be there before low water?** Both low-water challenges can be met by cutting the channels on the year's last day, after the ponds have been cut off for months.
 - **Should work be saved?** It isn't, and the first drought's low water is nearly eight minutes in on Play. The browser asks before a reload, but a tablet that drops the tab doesn't.
 - **Should a channel be filled in while eels are in it?** It can be, and they finish their swim over land. At a mouth in the Flood, that can be 200 eels for a week. None is lost.
 - **Should a first tap only look?** On a touch screen, a tap on a route uses the tool at once, before its numbers or the cost have been shown.
@@ -38,9 +37,9 @@ These are proved, in site/src/rules and site/src/life. Each says where its proof
 |-|-|
 | Moon Pond | the day's count has 100 eels or more in it |
 | 600 kg | a finished year has 600 kg or more, and no young taken |
-| No pond cut off | it's the Dry, the water is at the year's lowest, and every pond has an open exit |
+| A whole Dry | a year has ended in which every pond had an open exit at every moment of the Dry, though not always the same one. What's built and removed within one pause doesn't count |
 | The detour | the Rains are over, a wall stood above the water at Tea-tree Lagoon's mouth all through them, and 200 silver eels or more have left by other mouths this year. So the wall has to go up before the year begins |
-| The drought | no pond is cut off, as above, in year 4, 11, 18 and so on |
+| A drought's whole Dry | the same, of year 4, 11, 18 and so on |
 | Three years | each of the last three finished years has 450 kg or more, no young taken, and 300 silver eels or more to sea |
 
 The proofs are about calls that return, and they trust Stet's models of the page and the GPU. An index or a range that isn't proved safe is checked as the page runs.

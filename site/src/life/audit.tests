@@ -32,6 +32,11 @@ fn is_passable(world: World, id: RouteId) -> Bool {
   channel.bed is some(bed) and bed <= world.level() and (channel.wall else 0) <= world.level()
 }
 
+fn is_dry_with_pond_cut_off(world: World) -> Bool {
+  open = List.filled_by(route_count, id => id).filter(id => is_passable(world, id))
+  world.days % 360 >= 270 and places.ponds.any(pond => not open.any(id => routes[id].touches(pond)))
+}
+
 fn is_downward(passage: Passage) -> Bool { passage.toward == routes[passage.route].to }
 
 fn is_short_of(passage: Passage, mark: F32) -> Bool {
@@ -100,11 +105,14 @@ fn passage_of(eel: Eel) -> Passage {
 fn Audit.expect_step(edit self, before: World, world: World) {
   is_new_day = world.days != before.days
   if is_new_day and world.days % 90 == 0 { @crossings.fill(Crossings {}) }
+  if is_dry_with_pond_cut_off(before) { @years[before.days / 360].was_pond_cut_off_in_dry = true }
   if is_new_day and world.days % 360 == 0 { @years.push(Tally {}) }
   var tally = @years.pop() else panic("there's always a year")
   if world.days % 360 < 90 and is_passable(world, places.lagoon_mouth) {
     tally.was_lagoon_open_in_rains = true
   }
+
+  if is_dry_with_pond_cut_off(world) { tally.was_pond_cut_off_in_dry = true }
 
   var unseen: List<Eel?> = List.filled(world.stock.entered, none)
   for eel in before.stock.swimming { unseen[eel.tag] = eel }

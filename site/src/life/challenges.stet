@@ -1,5 +1,4 @@
 // Things for a class to try, from the easiest to the hardest.
-import ../rules/places { Place }
 import ../rules/water
 import ./world { World }
 import ./yearbook { Tally, enough_spawners }
@@ -7,9 +6,9 @@ import ./yearbook { Tally, enough_spawners }
 pub table Challenge | title: Str {
   new_pond          | "Lead 100 eels into Moon Pond."
   good_catch        | "Take 600 kg in a year, with no young eels."
-  all_linked        | "Reach low water with no pond cut off."
+  all_linked        | "Keep every pond from being cut off for a whole Dry."
   detour            | "Wall off Tea-tree Lagoon from the sea for a whole Rains, and get 200 silver eels out another way."
-  drought           | "Reach a drought's low water with no pond cut off."
+  drought           | "Keep every pond from being cut off for a drought's whole Dry."
   lasting           | "For three years running, take 450 kg and no young, while 300 silver eels reach the sea."
 }
 
@@ -22,15 +21,16 @@ pub fn Challenge.is_met(self, world: World) -> Bool {
     result == any year in world.past_years { year.grams >= 600_000 and year.young_taken == 0 }
   }
 
-  // Low water is a day of the Dry when the water is at the year's lowest.
-  spec is_all_linked = world.days % 360 >= 270
-    and world.level() == world.year().low
-    and every pond: Place {
-      pond == :sea or world.works.has_way_out(pond, world.year().low)
-    }
+  // A finished year had no pond cut off in its Dry. The droughts are years 4, 11, 18 and so on.
+  claim if self == :all_linked {
+    result == any year in world.past_years { not year.was_pond_cut_off_in_dry }
+  }
 
-  claim if self == :all_linked { result == is_all_linked }
-  claim if self == :drought { result == (is_all_linked and world.days / 360 % 7 == 3) }
+  claim if self == :drought {
+    result == any number, year in world.past_years {
+      number % 7 == 3 and not year.was_pond_cut_off_in_dry
+    }
+  }
 
   // The Rains are over, and the lagoon's mouth was closed all through them. Any eels that leave by
   // it later don't count.
@@ -55,9 +55,9 @@ pub fn Challenge.is_met(self, world: World) -> Bool {
   match self {
     :new_pond => world.waterways.at(:moon).eels >= 100
     :good_catch => years.any(year => takes_only_adults(year, 600))
-    :all_linked => is_linked_at_low_water(world)
+    :all_linked => years.any(year => not year.was_pond_cut_off_in_dry)
     :detour => has_detoured(world)
-    :drought => water.weather_in(world.year_number()) == :drought and is_linked_at_low_water(world)
+    :drought => has_outlasted_drought(years)
     :lasting => years.size >= 3
       and years[years.size - 3..].all(
         year => takes_only_adults(year, 450) and year.spawners >= enough_spawners
@@ -69,9 +69,12 @@ fn takes_only_adults(year: Tally, kilograms: Int) -> Bool {
   year.kilograms() >= kilograms and year.young_taken == 0
 }
 
-fn is_linked_at_low_water(world: World) -> Bool {
-  is_low_water = world.season() == :dry and world.level() == world.year().low
-  is_low_water and world.works.cut_off_at(world.level()).is_empty()
+fn has_outlasted_drought(years: [Tally]) -> Bool {
+  for number, year in years {
+    if water.weather_in(number) == :drought and not year.was_pond_cut_off_in_dry { return true }
+  }
+
+  false
 }
 
 fn has_detoured(world: World) -> Bool {

@@ -1,6 +1,6 @@
 import random
 import ../rules/eel { Eel }
-import ../rules/places { RouteId, lagoon_mouth, route_between }
+import ../rules/places { Place, RouteId, lagoon_mouth, route_between }
 import ../rules/trap { Weave }
 import ./world { on_day, with_eels, with_past_years, with_spawners }
 
@@ -220,31 +220,36 @@ test "a detour isn't met while the lagoon is open to the sea, even if no eel lea
   expect not met.has(:detour)
 }
 
-// Every pond has an exit at this height or lower, and Moon Pond has none lower.
-fn linked_down_to(bed: water.Height, days: Size) -> World {
-  var world = on_day(days)
-  for id in [6, 9, 11, 14, 17, 21, 23] {
+const links: List<RouteId> = [6, 9, 11, 14, 17, 21, 23]
+
+// Every pond has an exit at this height or lower, and Moon Pond has none lower. The walls at the
+// mouths keep eels out, which makes the years quick.
+fn linked_down_to(bed: water.Height) -> World {
+  var world = on_day(0)
+  for id in links {
     world.work(id, :cut(if id == 21 { bed } else { 10 }))
   }
 
-  world.work(route_between(:reed, :swamp), :cut(10))
+  for mouth in [0, 1] { world.work(mouth, :wall(200)) }
   world
 }
 
 fn links_met(bed: water.Height, days: Size) -> List<Challenge> {
-  [Challenge.all_linked, :drought].filter(challenge => challenge.is_met(linked_down_to(bed, days)))
+  var world = linked_down_to(bed)
+  while world.days < days { world.advance(frame_on_fast) }
+  [Challenge.all_linked, :drought].filter(challenge => challenge.is_met(world))
 }
 
 // Low water is 45 cm in year 1, and 15 cm in the drought of year 4.
 test links_met {
-  45, 330           => [:all_linked]
-  46, 330           => []
+  45, 360           => [:all_linked]
+  46, 360           => []
   45, 0             => []
-  45, 300           => []
-  15, 330           => [:all_linked]
-  15, 3 * 360 + 330 => [:all_linked, :drought]
-  16, 3 * 360 + 330 => []
-  15, 3 * 360 + 300 => []
+  45, 359           => []
+  15, 360           => [:all_linked]
+  15, 4 * 360       => [:all_linked, :drought]
+  16, 4 * 360       => [:all_linked]
+  15, 3 * 360 + 359 => [:all_linked]
 }
 
 // A class's wetland, and the challenges that the page would have ticked so far.
@@ -319,7 +324,7 @@ test "a wall that cuts a pond off for a day spoils the Dry, and one within a pau
 
 test "a drought's links count if they're cut on the Ebb's last day, and not on the year's" {
   set_time_limit(120s)
-  links = [
+  deep_links = [
     route_between(:sedge, :lagoon),
     route_between(:lava, :reed),
     route_between(:frog, :swamp),
@@ -331,10 +336,28 @@ test "a drought's links count if they're cut on the Ebb's last day, and not on t
   day = each(269, 359)
   var lesson = Lesson()
   lesson.play_until(3 * 360 + day)
-  lesson.cut(links, 10)
+  lesson.cut(deep_links, 10)
   expect lesson.world.works.stone_left == 34
   lesson.play_until(4 * 360)
   expect lesson.low_water_ticks() == if day == 269 { [:all_linked, :drought] } else { [] }
+}
+
+test "a pond may change its exit in the Dry, so long as it always has one" {
+  var world = linked_down_to(10)
+  while world.days < 300 { world.advance(frame_on_fast) }
+  world.work(route_between(:moon, :spring), :cut(40))
+  world.advance(1)
+  world.work(moon_link, :remove(:channel))
+  while world.days < 360 { world.advance(frame_on_fast) }
+  expect Challenge.all_linked.is_met(world)
+}
+
+test "a wall that goes up just before the year's last step still spoils the Dry" {
+  var world = linked_down_to(10)
+  world.advance(119.95)
+  world.work(moon_link, :wall(120))
+  world.advance(frame_on_fast)
+  expect world.days == 360 and not Challenge.all_linked.is_met(world)
 }
 
 // This goes by the heights alone, apart from the world's own code.
@@ -351,14 +374,10 @@ fn is_any_pond_cut_off(world: World, days: Size) -> Bool {
 }
 
 // Every pond is linked, but once a year a wall stands on a link for a few frames, often as the Dry
-// begins or ends. The walls at the mouths keep eels out, which makes the years quick.
+// begins or ends.
 test "whenever a wall comes and goes, a Dry counts just if no pond was cut off at any moment of it" {
   set_time_limit(8m)
-  var world = on_day(0), rng = random.new(each(0..40)), spoiled_years = Set<Int>()
-  links: List<RouteId> = [6, 9, 11, 14, 17, 21, 23]
-  for id in links { world.work(id, :cut(10)) }
-  for mouth in [0, 1] { world.work(mouth, :wall(200)) }
-
+  var world = linked_down_to(10), rng = random.new(each(0..40)), spoiled_years = Set<Int>()
   for year in 0..12 {
     wall_day = F64(year * 360 + [270, 360, rng.between(200, 360)][rng.below(3)]) - rng.float()
     (link, top) = (links[rng.below(links.size)], rng.between(2, 20) * 10)
@@ -394,7 +413,7 @@ test "every challenge can be met with the stone that there is" {
   set_time_limit(120s)
   var world = World.for_class()
   world.work(route_between(:spring, :heron), :remove(:wall))
-  for id in [6, 9, 11, 14, 17, 21, 23] { world.work(id, :cut(10)) }
+  for id in links { world.work(id, :cut(10)) }
   for id in [0, 1, 4, 6, 14, 19] { world.work(id, :trap(47)) }
   world.advance(30)
   world.work(route_between(:lagoon, :sea), :wall(200))

@@ -83,6 +83,10 @@ pub fn World.work(edit self, id: RouteId, job: Job) {
   claim if fails { identical(self, old self) }
   claim @stock.at_camp == old @stock.at_camp and @stock.gone_to_sea == old @stock.gone_to_sea
 
+  // The yearbook only hears of a job once time passes, so one that's undone in a pause is
+  // forgotten.
+  claim identical(@this_year, old @this_year) and identical(@past_years, old @past_years)
+
   // A job changes no channel but its own, and leaves that at the height that was chosen.
   claim every other: RouteId {
     other == id or identical(@works.channels[other], (old @works).channels[other])
@@ -130,14 +134,41 @@ fn World.step(edit self, seconds: F32) {
     == ((old @this_year.was_lagoon_open_in_rains and @days / 360 == old @days / 360)
       or (@days % 360 < 90 and @works.is_open(lagoon_mouth, @level())))
 
+  // It also remembers a pond that was cut off in its Dry, at either end of a step. The year that
+  // ends takes that to the yearbook, and the next starts afresh.
+  spec was_spoiled = old @this_year.was_pond_cut_off_in_dry or (old self).is_pond_cut_off_in_dry()
+  spec last_page = Tally { ..old @this_year, was_pond_cut_off_in_dry: was_spoiled }
+  claim if @days / 360 == old @days / 360 {
+    @this_year.was_pond_cut_off_in_dry == (was_spoiled or @is_pond_cut_off_in_dry())
+      and identical(@past_years, old @past_years)
+  } else {
+    not @this_year.was_pond_cut_off_in_dry and identical(@past_years, old @past_years + [last_page])
+  }
+
+  // A step can span two days, and the water differs between them.
+  @watch_ponds()
   @seconds += seconds
   if F64(@days + 1) <= @seconds * F64(days_a_second) { @begin_day() }
+  @watch_ponds()
   if @season() == :rains and @works.is_open(lagoon_mouth, @level()) {
     @this_year.was_lagoon_open_in_rains = true
   }
 
   // The last eel takes the index of one that leaves, so the later ones are dealt with first.
   for meeting in reverse @swim(seconds) { @settle(meeting) }
+}
+
+spec fn World.is_pond_cut_off_in_dry(self) -> Bool {
+  @days % 360 >= 270 and any pond: Place { pond != :sea and not @works.has_way_out(pond, @level()) }
+}
+
+fn World.watch_ponds(edit self) {
+  claim @this_year.was_pond_cut_off_in_dry
+    == (old @this_year.was_pond_cut_off_in_dry or (old self).is_pond_cut_off_in_dry())
+
+  if @season() == :dry and not @works.cut_off_at(@level()).is_empty() {
+    @this_year.was_pond_cut_off_in_dry = true
+  }
 }
 
 data Meeting { index: Size, passage: Passage, landmark: Landmark }

@@ -11,6 +11,7 @@ pub data Tally {
   young_taken: Int = 0,
   grams: Int = 0,
   was_lagoon_open_in_rains: Bool = false,
+  was_pond_cut_off_in_dry: Bool = false,
 }
 
 pub fn Tally.add_catch(edit self, eels: [Eel]) {

@@ -54,8 +54,10 @@ test "a challenge stays ticked once its moment has passed, until the class start
   expect tab.texts(css(".met")) == ["Done: Lead 100 eels into Moon Pond."]
   wait(5s)
   expect tab.is_visible("Year 2 · Rains")
-  expect tab.texts(css(".met"))
-    == ["Done: Lead 100 eels into Moon Pond.", "Done: Reach low water with no pond cut off."]
+  expect tab.texts(css(".met")) == [
+    "Done: Lead 100 eels into Moon Pond.",
+    "Done: Keep every pond from being cut off for a whole Dry.",
+  ]
 
   tab.click("Start again")
   tab.click("Clear the wetland")
