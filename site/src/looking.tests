@@ -67,6 +67,12 @@ pub fn click_on(tab: BrowserTab, at: Vec2) {
   wait(500ms)
 }
 
+pub fn tap_on(tab: BrowserTab, at: Vec2) {
+  (x, y) = pixel_of(tab, at)
+  tab.finger_down(css("canvas"), x, y)
+  tab.finger_up()
+}
+
 pub fn encloses(outer: BoundingBox, inner: BoundingBox) -> Bool {
   outer.x <= inner.x <= outer.x + outer.width - inner.width
     and outer.y <= inner.y <= outer.y + outer.height - inner.height

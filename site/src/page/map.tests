@@ -1,8 +1,8 @@
 // What the pointer and the keyboard can do on the map.
 import shading { Vec2 }
 import test_tabs { BrowserTab, css, open_tab, wait }
-import ../life/shapes { basin_of, curves }
-import ../looking { click_on, encloses, pixel_of }
+import ../life/shapes { basin_of, curves, trap_along }
+import ../looking { click_on, encloses, pixel_of, tap_on }
 import ../rules/places { route_between }
 
 with test_tabs
@@ -40,6 +40,54 @@ test "a tap on a dotted line cuts a channel" {
   tab.finger_down(css("canvas"), x, y)
   tab.finger_up()
   expect tab.is_visible("65 loads of stone left")
+}
+
+fn caption(tab: BrowserTab) -> Text { tab.texts(css(".hint")).join("") }
+
+test "a first tap only reads a route, and a second does what the caption said" {
+  set_time_limit(2m)
+  tab = open_paused()
+  tap_on(tab, curves[route_between(:lava, :reed)].point(0.5))
+  expect tab.is_visible("81 loads of stone left") and caption(tab).contains("Bed at 130 cm")
+  expect tab.is_visible("Tap again to cut it to 40 cm, which leaves 72 loads of stone.")
+
+  site = curves[route_between(:moon, :heron)].point(0.5)
+  tap_on(tab, site)
+  expect tab.is_visible("81 loads of stone left")
+  tab.type("Height of the bed", "60")
+  expect tab.is_visible("Tap again to cut it to 60 cm, which leaves 67 loads of stone.")
+  tap_on(tab, site)
+  expect tab.is_visible("67 loads of stone left")
+  tab.type("Height of the bed", "40")
+  tap_on(tab, site)
+  expect tab.is_visible("67 loads of stone left")
+}
+
+const starting_trap: Vec2 = curves[route_between(:swamp, :lagoon)].point(trap_along)
+
+test "a tap on a trap, to see its catch, leaves its weave alone" {
+  set_time_limit(2m)
+  tab = open_paused()
+  tab.click("Trap")
+  tap_on(tab, starting_trap)
+  expect tab.is_visible("Bed at 10 cm, open now. Its 45 mm trap holds 3 of 24.")
+  expect tab.is_visible("Tap again to set a trap with 40 mm gaps.")
+}
+
+test "a trap is removed by two taps with no other between them, or by one click" {
+  set_time_limit(2m)
+  tab = open_paused()
+  tab.click("Remove")
+  if each(true, false) {
+    for at in [starting_trap, basin_of(:swamp).center, starting_trap] { tap_on(tab, at) }
+    expect tab.is_visible("Bed at 10 cm, open now. Its 45 mm trap holds 3 of 24.")
+    tap_on(tab, starting_trap)
+  } else {
+    click_on(tab, starting_trap)
+  }
+
+  point_to(tab, starting_trap)
+  expect caption(tab) == "Great Swamp to Tea-tree Lagoon. Bed at 10 cm, open now."
 }
 
 type Gesture = hover | right_click | drag | wheel | finger_drag | two_fingers | broken_touch
