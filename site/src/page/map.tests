@@ -1,7 +1,10 @@
 // What the pointer and the keyboard can do on the map.
-import shading { Vec2 }
+import random
+import shading { Vec2, vec2 }
 import test_tabs { BrowserTab, css, open_tab, wait }
+import ../life/jobs { Job, Piece }
 import ../life/shapes { basin_of, curves, trap_along }
+import ../life/world { World }
 import ../looking { click_on, encloses, pixel_of, tap_on }
 import ../rules/places { route_between }
 
@@ -94,7 +97,7 @@ type Gesture = hover | right_click | drag | wheel | finger_drag | two_fingers | 
 
 fn make_gesture(tab: BrowserTab, gesture: Gesture, at: Vec2) {
   (map, (x, y)) = (css("canvas"), pixel_of(tab, at))
-  point_to(tab, at)
+  if gesture is :hover | :right_click | :drag | :wheel { point_to(tab, at) }
   match gesture {
     :hover => wait(1s)
     :right_click => tab.right_click(map)
@@ -143,6 +146,64 @@ test "with any tool, a click changes a route, and no other gesture does" {
     click_on(tab, site)
     expect caption_at(tab, site) != before
   }
+}
+
+// The job that a caption offers after these words, if it has them.
+fn job_offered(said: Str, words: Str) -> Job? {
+  (_, offer) = said.cut_text(words)
+  match (try offer).split(' ').list() {
+    ["cut", "it", "to", bed, ..] => :cut(try bed.to_int())
+    ["wall", "it", "up", "to", top, ..] => :wall(try top.to_int())
+    ["set", "a", "trap", "with", weave, ..] => :trap(try weave.to_int())
+    ["remove", "the", piece] => :remove(try Piece.from_name(try piece.strip_suffix(".")))
+    else => panic("the caption offers no known job")
+  }
+}
+
+const open_land: Vec2 = vec2(98, 118)
+
+// `model` is only ever changed as a caption has just promised, and the page has to agree with it.
+test "whatever fingers, a mouse and keys do, a route changes only as its caption had said" {
+  set_time_limit(8m)
+  tab = open_paused()
+  var model = World.for_class(), rng = random.new(each(0..2)), jobs_by_finger = 0
+  ids = [route_between(:swamp, :lagoon), route_between(:moon, :heron)]
+  for _ in 0..150 {
+    id = ids[Int(rng.chance(0.2))]
+    (title, at) = (routes[id].title(), curves[id].point(if rng.chance(0.5) { 0.42 } else { 0.58 }))
+    elsewhere = if rng.chance(0.5) { open_land } else { basin_of(:swamp).center }
+    match rng.below(16) {
+      0 => tap_on(tab, elsewhere)
+      1 => click_on(tab, elsewhere)
+      2 => make_gesture(tab, Gesture.all[rng.below(Gesture.all.size)], at)
+      3 => tab.focus(css("#route-{id}"))
+      4 | 5 | 6 => tab.tap(tools.Tool.all[rng.below(4)].title)
+      7 => if tab.count(css(".setting input")) == 1 {
+        tab.type(css(".setting input"), "{rng.between(1, 5) * 10}")
+      }
+      8 => {
+        point_to(tab, at)
+        if job_offered(caption(tab), "Click to ") is some(job) { model.work(id, job) }
+        click_on(tab, at)
+      }
+      else => {
+        said = caption(tab)
+        if said.starts_with(title) and job_offered(said, "Tap again to ") is some(job) {
+          model.work(id, job)
+          jobs_by_finger += 1
+        }
+
+        tap_on(tab, at)
+      }
+    }
+
+    expect tab.is_visible("{model.works.stone_left} loads of stone left")
+    for shown in ids.filter(other => caption(tab).starts_with(routes[other].title())) {
+      expect tab.texts(css(".hint span")) == [advice.about_route(model, shown)]
+    }
+  }
+
+  expect jobs_by_finger >= 10
 }
 
 // Tabs from the bar through the map, and stops once the caption has these words.
