@@ -13,10 +13,10 @@ The spec doesn't settle these. Each says what the page does today.
 - **Should a pond count as cut off when it has no way to the sea?** It's marked only when all of its own exits are closed, so two ponds that are linked only to each other aren't. With both mouths walled, "no pond cut off" can be met while none of the eleven reaches the sea.
 - **Should work be saved?** It isn't, and the first drought's low water is nearly eight minutes in on Play. The browser asks before a reload, but a tablet that drops the tab doesn't.
 - **Should a channel be filled in while eels are in it?** It can be, and they finish their swim over land. At a mouth in the Flood, that can be 200 eels for a week. None is lost.
-- **Should a first tap only look?** On a touch screen, a tap on a route uses the tool at once, before its numbers or the cost have been shown.
 
 ## What you can do
 - **Build.** Choose a tool, and click a route or reach it with Tab. Cut a channel at the height you choose, put a low wall across one, or set a basket trap and choose its weave. Stone is limited, and comes back when you remove something.
+- **On a touch screen,** a finger's first tap only chooses a route, and the caption says what the tool would do there. A second tap anywhere on that route does just that. The choice outlasts a change of tool or setting. It ends with a tap elsewhere on the map, a drag, a zoom or a new start, or when a mouse or Tab comes to a pond or a route. A mouse, a pen and the keyboard act at once.
 - **Read the map.** An orange ring marks a pond that will be cut off before the next rain. Silver trails show this season's routes, and the top bar recalls the other seasons'. Point at a pond or a route for its numbers, or reach it with Tab. Zoom in to see the eels in a trap, and then drag the map, or let it follow Tab.
 - **Play on.** A year takes two minutes, or twenty seconds on Fast. Some are wet and one in seven is a drought. If too few silver eels reach the sea, fewer young come back. There are six challenges, and a yearbook to compare years by. A challenge's catch is judged when the year ends, by the yearbook's numbers.
 
@@ -50,7 +50,8 @@ These are only tested:
 - That each challenge can be met with the stone that there is.
 - That no challenge is met by just watching. The catches vary with the pace and the frame rate, so the tests watch for 4 years on Play and 30 on Fast at 60 frames a second, and for 14 years, three times at each pace, with uneven frames of 7 to 250 ms. Outside the tests, the wetland has been left for 140 years at each pace, at 4, 30, 60 and 144 frames a second. It met no challenge, and its best catch was 462 kg.
 - That the map fills upright windows from 761 to 1,200 pixels wide, and that every pond's label fits in windows from 320 to 1,400 pixels wide and at least 600 high.
-- That only a click or a tap builds, and that Tab reaches all that a pointer does and keeps it in view.
+- That a finger never changes a route until the caption has said what the tap will do. page/map.tests mixes taps, clicks, gestures and tools at random, beside a model that only the caption's words can change.
+- That only a click or a second tap builds, and that Tab reaches all that a pointer does and keeps it in view.
 - That the picture and the words match the rules. Tests look at the pixels of the water, eels, stones, baskets, trails and rings, on a GPU that's drawn in software. They look at the rings in each of the four kinds of year. It hasn't been tried on a real GPU.
 
 ## The code

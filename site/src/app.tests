@@ -7,7 +7,7 @@ import ./draw/swans
 import ./life/shapes { basin_of, curves, sill_along, trap_along }
 import ./looking {
   click_on, color_of, colors_around, is_basalt, is_chalk, is_earth, is_gold, is_green, is_mint,
-  is_orange, is_ringed, is_silver, is_water, open_with_gpu, ringed_ponds, skip,
+  is_orange, is_ringed, is_silver, is_water, open_with_gpu, ringed_ponds, skip, tap_on,
 }
 import ./rules/places { route_between }
 
@@ -134,6 +134,22 @@ test "a click on a dotted line cuts a channel, and the pond keeps its ring unles
   tab.type("Height of the bed", "40")
   click_on(tab, site)
   expect not is_ringed(tab, :moon)
+}
+
+test "a route is highlighted from a finger's first tap until its second" {
+  set_time_limit(8m)
+  tab = open_with_gpu()
+  tab.click("Pause")
+  tab.click("Remove")
+  creek = curves[route_between(:lava, :reed)]
+  var is_lit = List<Bool>()
+  for _ in 0..2 {
+    tap_on(tab, creek.point(0.5))
+    wait(500ms)
+    is_lit.push(colors_around(tab, creek.point(0.5, 4), 0.5).any(color => color.r > 160))
+  }
+
+  expect is_lit == [true, false]
 }
 
 test "a wall and a trap can be put on one creek, and each is removed by a click on it" {

@@ -59,16 +59,16 @@ pub fn about_route(world: World, id: RouteId) -> Text {
   text
 }
 
-// The job is tried on a copy, so that this says just what a click would do.
-pub fn about_job(world: World, id: RouteId, job: Job) -> Text {
+// The job is tried on a copy, so that this says just what a click or a tap would do.
+pub fn about_job(world: World, id: RouteId, job: Job, gesture: Str) -> Text {
   var works = copy world.works, no_eels = Stock()
   job.carry_out(id, edit works, edit no_eels) catch refusal { return explain(refusal) }
   left = "which leaves {works.stone_left.with_noun("load", "loads")} of stone"
   match job {
-    :cut(bed) => "Click to cut it to {bed} cm, {left}."
-    :wall(top) => "Click to wall it up to {top} cm, {left}."
-    :trap(weave) => "Click to set a trap with {weave} mm gaps."
-    :remove(piece) => "Click to remove the {piece.name}."
+    :cut(bed) => "{gesture} to cut it to {bed} cm, {left}."
+    :wall(top) => "{gesture} to wall it up to {top} cm, {left}."
+    :trap(weave) => "{gesture} to set a trap with {weave} mm gaps."
+    :remove(piece) => "{gesture} to remove the {piece.name}."
   }
 }
 

@@ -14,9 +14,9 @@ test "the advice gives a route's heights, and a job's cost or the reason against
   world = World.for_class()
   (walled, land) = (route_between(:spring, :heron), route_between(:moon, :heron))
   expect about_route(world, walled) == "Bed at 30 cm, wall up to 90 cm, open now."
-  expect about_job(world, land, :cut(40))
+  expect about_job(world, land, :cut(40), "Click")
     == "Click to cut it to 40 cm, which leaves 65 loads of stone."
-  expect about_job(world, land, :wall(40)) == "There's no channel here yet. Cut one first."
+  expect about_job(world, land, :wall(40), "Click") == "There's no channel here yet. Cut one first."
   expect about_pond(world, :moon)
     == "It has 0 eels, and food for 320. No exit is open, so food is short."
 }

@@ -5,6 +5,7 @@ import ../rules/water { Season }
 import ./about { About }
 import ./game { Pace }
 import ./records { Records }
+import ./tools
 
 pub view Bar() {
   var shows_records = false
@@ -41,6 +42,7 @@ action start_again() {
     is_destructive: true,
   ) {
     game.start_again()
+    tools.end_choice()
   }
 }
 

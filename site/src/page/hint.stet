@@ -1,4 +1,4 @@
-// A caption over the sea, which says what's under the pointer and what a click would do.
+// A caption over the sea, which says what's under the pointer and what a click or a tap would do.
 import ../rules/places { routes }
 import ./advice
 import ./game
@@ -23,7 +23,8 @@ pub view Hint() {
         <b>"{routes[id].title()}. "</b>
         <span>{advice.about_route(game.wetland, id)}</span>
         if tools.job_at(id, along) is some(job) {
-          <em>{advice.about_job(game.wetland, id, job)}</em>
+          gesture = if tools.is_chosen { "Tap again" } else { "Click" }
+          <em>{advice.about_job(game.wetland, id, job, gesture)}</em>
         }
       }
     }

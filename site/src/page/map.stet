@@ -46,7 +46,7 @@ pub view WetlandMap() {
       on.pointerup={lift(event)}
       on.pointercancel={@pointers.cancel(event)}
       on.pointerleave={if not event.touch { tools.point_at(none) }}
-      on.wheel.prevent={@frame.follow(gestures.wheel(event, always_zooms: true))}
+      on.wheel.prevent={follow(gestures.wheel(event, always_zooms: true))}
     />
     <Labels viewport={@frame}/>
     <Sites/>
@@ -104,17 +104,30 @@ view Site(label: Str, target: Target, ...button) {
   ></button>
 }
 
+fn target_under(event: PointerEvent) -> Target? {
+  advice.target_at(@frame.to_map(event.x, event.y))
+}
+
 fn move(event: PointerEvent) {
-  if @pointers.move(event) is some(motion) { @frame.follow(motion) }
-  tools.point_at(advice.target_at(@frame.to_map(event.x, event.y)))
+  if @pointers.move(event) is some(motion) { follow(motion) }
+  if not event.touch { tools.point_at(target_under(event)) }
 }
 
 fn lift(event: PointerEvent) {
-  if not @pointers.lift(event) { return }
-  tools.point_at(advice.target_at(@frame.to_map(event.x, event.y)))
-  if tools.target is some(:route(id, along)) { tools.use_on(id, along) }
+  if not @pointers.lift(event) {
+    if event.touch { tools.end_choice() }
+  } else if event.touch {
+    tools.tap(target_under(event))
+  } else {
+    tools.click(target_under(event))
+  }
+}
+
+fn follow(motion: Motion) {
+  @frame.follow(motion)
+  tools.end_choice()
 }
 
 fn zoom_by(scale: F64) {
-  @frame.follow(Motion { x: @frame.width / 2, y: @frame.height / 2, scale })
+  follow(Motion { x: @frame.width / 2, y: @frame.height / 2, scale })
 }

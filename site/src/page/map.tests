@@ -3,7 +3,7 @@ import random
 import shading { Vec2, vec2 }
 import test_tabs { BrowserTab, css, open_tab, wait }
 import ../life/jobs { Job, Piece }
-import ../life/shapes { basin_of, curves, trap_along }
+import ../life/shapes { basin_of, curves, sill_along, trap_along }
 import ../life/world { World }
 import ../looking { click_on, encloses, pixel_of, tap_on }
 import ../rules/places { route_between }
@@ -36,13 +36,16 @@ test "a right click on a dotted line cuts no channel" {
   expect tab.is_visible("65 loads of stone left")
 }
 
-test "a tap on a dotted line cuts a channel" {
+test "two taps on a dotted line cut a channel, though the finger wobbles" {
   set_time_limit(2m)
   tab = open_paused()
   (x, y) = pixel_of(tab, curves[route_between(:moon, :heron)].point(0.5))
-  tab.finger_down(css("canvas"), x, y)
-  tab.finger_up()
-  expect tab.is_visible("65 loads of stone left")
+  for stone in [81, 65] {
+    tab.finger_down(css("canvas"), x, y)
+    tab.finger_move(css("canvas"), x + 2, y)
+    tab.finger_up()
+    expect tab.is_visible("{stone} loads of stone left")
+  }
 }
 
 fn caption(tab: BrowserTab) -> Text { tab.texts(css(".hint")).join("") }
@@ -161,6 +164,66 @@ fn job_offered(said: Str, words: Str) -> Job? {
 }
 
 const open_land: Vec2 = vec2(98, 118)
+
+// Taps the starting trap with Remove, before and after something else is done.
+fn is_choice_kept(tab: BrowserTab, interrupt: fn()) -> Bool {
+  tab.tap("Remove")
+  tap_on(tab, open_land)
+  tap_on(tab, starting_trap)
+  expect tab.is_visible("Tap again to remove the trap.")
+  interrupt()
+  is_kept = tab.is_visible("Tap again to remove the trap.")
+  tap_on(tab, starting_trap)
+  expect caption(tab).contains("mm trap holds") == not is_kept
+  is_kept
+}
+
+test "a choice ends with a tap elsewhere, a drag, a pinch, a zoom or a new start" {
+  set_time_limit(4m)
+  tab = open_paused()
+  for at in [open_land, basin_of(:swamp).center, curves[route_between(:lava, :reed)].point(0.5)] {
+    expect not is_choice_kept(tab, () => tap_on(tab, at))
+    expect not is_choice_kept(tab, () => click_on(tab, at))
+  }
+
+  for gesture in [Gesture.finger_drag, :two_fingers, :wheel] {
+    expect not is_choice_kept(tab, () => make_gesture(tab, gesture, starting_trap))
+  }
+
+  expect not is_choice_kept(tab, () => {
+    for button in ["Zoom in", "Show all"] { tab.tap(button) }
+  })
+
+  expect not is_choice_kept(tab, () => {
+    for button in ["Start again", "Clear the wetland"] { tab.tap(button) }
+  })
+}
+
+test "a choice outlasts a change of tool, and a mouse or a focus that leaves the map" {
+  set_time_limit(2m)
+  tab = open_paused()
+  tab.focus("Look at Moon Pond")
+  point_to(tab, open_land)
+  tap_on(tab, starting_trap)
+  tab.click("Wall")
+  expect tab.is_visible("Tap again to wall it up to 120 cm, which leaves 70 loads of stone.")
+  expect is_choice_kept(tab, () => {
+    for tool in ["Trap", "Remove"] { tab.tap(tool) }
+  })
+}
+
+test "a second tap removes the wall that the caption named, though it lands on the trap" {
+  set_time_limit(2m)
+  tab = open_paused()
+  tab.click("Wall")
+  click_on(tab, starting_trap)
+  tab.click("Remove")
+  tap_on(tab, curves[route_between(:swamp, :lagoon)].point(sill_along))
+  expect tab.is_visible("Tap again to remove the wall.")
+  tap_on(tab, starting_trap)
+  point_to(tab, starting_trap)
+  expect tab.is_visible("Bed at 10 cm, open now. Its 45 mm trap holds 3 of 24.")
+}
 
 // `model` is only ever changed as a caption has just promised, and the page has to agree with it.
 test "whatever fingers, a mouse and keys do, a route changes only as its caption had said" {

@@ -20,11 +20,41 @@ pub var wall_top: Height = 120
 pub var weave: Weave = 40
 pub var target: Target? = none
 
+// The target is a route that a finger has tapped once, so the next tap on it will do the job.
+pub var is_chosen = false
+
 pub fn choose(chosen: Tool) { @tool = chosen }
 pub fn set_bed(height: Height) { @bed = height }
 pub fn set_wall_top(height: Height) { @wall_top = height }
 pub fn set_weave(gap: Weave) { @weave = gap }
-pub fn point_at(found: Target?) { @target = found }
+
+// A mouse or the focus takes the caption from a finger's choice only if it has something to show.
+pub fn point_at(found: Target?) {
+  if found is not none or not @is_chosen { (@target, @is_chosen) = (found, false) }
+}
+
+pub fn end_choice() {
+  if @is_chosen { (@target, @is_chosen) = (none, false) }
+}
+
+pub fn click(found: Target?) {
+  (@target, @is_chosen) = (found, false)
+  if found is some(:route(id, along)) { use_on(id, along) }
+}
+
+// A finger can't hover, so its first tap only brings up the caption. The second does what that
+// says, wherever on the route it lands.
+pub fn tap(found: Target?) {
+  if @is_chosen
+      and @target is some(:route(id, along))
+      and found is some(:route(tapped, _))
+      and tapped == id {
+    use_on(id, along)
+    end_choice()
+  } else {
+    (@target, @is_chosen) = (found, found is some(:route(_, _)))
+  }
+}
 
 // This is none if there's nothing to remove.
 pub fn job_at(id: RouteId, along: F32) -> Job? {
