@@ -1,6 +1,6 @@
 // How the map and the panel share windows of different shapes.
 import shading { vec2 }
-import test_tabs { BrowserTab, css, open_tab, wait }
+import test_tabs { BoundingBox, BrowserTab, css, open_tab, wait }
 import ./life/shapes { basin_of, curves }
 import ./looking {
   click_on, color_of, colors_around, encloses, is_chalk, is_water, open_with_gpu, pixel_of,
@@ -111,4 +111,19 @@ test "from a phone to a wide screen, every pond's label is on the map, and clear
       expect labels.all(label => labels.count(other => other.overlaps(label)) == 1)
     }
   }
+}
+
+const orange_key = "Orange ponds will be cut off before the next rain."
+
+fn is_key_in_view(tab: BrowserTab, width: Int, height: Int) -> Bool {
+  window = BoundingBox { x: 0, y: 0, width: F64(width), height: F64(height) }
+  tab.is_visible(orange_key) and encloses(window, tab.bounding_box(css("p", text: orange_key)))
+}
+
+test "a phone says what orange means, either way up, and a wide window leaves that to the labels" {
+  set_time_limit(2m)
+  (width, height) = each((390, 800), (667, 375), (1366, 768))
+  tab = open_at(width, height)
+  expect is_key_in_view(tab, width, height) == (width < 1366)
+  expect is_warning_readable(tab, "Reed Pond will be cut off") == (width == 1366)
 }
