@@ -127,3 +127,35 @@ test "a phone says what orange means, either way up, and a wide window leaves th
   expect is_key_in_view(tab, width, height) == (width < 1366)
   expect is_warning_readable(tab, "Reed Pond will be cut off") == (width == 1366)
 }
+
+// A pond's lobes and its ring reach less than a third beyond its radius.
+fn pond_boxes(tab: BrowserTab) -> List<BoundingBox> {
+  map = tab.bounding_box(css("canvas"))
+  places.ponds.map(pond => {
+    (center, reach) = (basin_of(pond).center, basin_of(pond).radius * 4 / 3)
+    ((left, top), (right, bottom)) = (pixel_of(tab, center - reach), pixel_of(tab, center + reach))
+    BoundingBox { x: map.x + left, y: map.y + top, width: right - left, height: bottom - top }
+  })
+}
+
+test "in any window, either the labels or a key that covers nothing says what orange means" {
+  set_time_limit(8m)
+  tab = open_at(1366, 768)
+  tab.click("Pause")
+  for width in [320, 390, 568, 611, 612, 667, 761, 844, 941, 942, 1200] {
+    for height in [320, 375, 530, 600, 800] {
+      tab.resize(width, height)
+      wait(500ms)
+
+      // The key has to stay in view while the panel is scrolled.
+      tab.scroll_by(css(".panel"), 0, if height == 375 or height == 800 { 2000 } else { -2000 })
+      has_words = tab.bounding_box(css(".marked span", text: "is cut off")).width > 0
+      expect (width, height, is_key_in_view(tab, width, height)) == (width, height, not has_words)
+      if has_words { continue }
+      key = tab.bounding_box(css("p", text: orange_key))
+      expect not (pond_boxes(tab) + tab.bounding_boxes(css(".labels li"))).any(
+        box => box.overlaps(key)
+      )
+    }
+  }
+}
