@@ -20,7 +20,7 @@ The spec doesn't settle these. Each says what the page does today.
 - **Read the map.** An orange ring marks a pond that will be cut off before the next rain. Silver trails show this season's routes, and the top bar recalls the other seasons'. Point at a pond or a route for its numbers, or reach it with Tab. Zoom in to see the eels in a trap, and then drag the map, or let it follow Tab.
 - **Play on.** A year takes two minutes, or twenty seconds on Fast. Some are wet and one in seven is a drought. If too few silver eels reach the sea, fewer young come back. There are six challenges, and a yearbook to compare years by. A challenge's catch is judged when the year ends, by the yearbook's numbers.
 
-On a phone or an upright tablet, the map takes the whole width, with the panel below it. In a wide window the panel is beside the map. On a small map, a marked pond's label is orange but has just its name.
+On a phone or an upright tablet, the map takes the whole width, with the panel below it. In a wide window the panel is beside the map. On a small map, a marked pond's label is orange but has just its name, and a line at the head of the panel says what orange means.
 
 All of the ponds share one water level, so a wall stops eels but doesn't dam water. An exit that's level with the water is open. Eels in a pond that's cut off grow slowly, and none dies. Nothing is saved, so a reload starts again. Once you've built something, the browser asks first.
 

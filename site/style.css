@@ -36,6 +36,10 @@
 .panel h2 { margin: 0; font-size: 17px; }
 .panel p { margin: 0; font-size: 13px; line-height: 1.4; font-variant-numeric: tabular-nums; }
 
+/* The key stays by the map while the panel scrolls, and the focus stops short of it. */
+.panel .orange-key { position: sticky; top: 0; z-index: 1; margin-inline: -16px; padding: 2px 16px; font-size: 12px; color: #2b1400; background: var(--marked); }
+.panel:has(.orange-key) { scroll-padding-top: 40px; }
+
 .chart { width: 100%; font-size: 10px; }
 .chart text { fill: #b3c4c9; }
 
@@ -44,7 +48,7 @@ dialog.about { width: 620px; }
 .toasts { --toasts-inset: 70px auto auto 16px; }
 
 @media (max-width: 760px) {
-  .page { grid-template: "bar" auto "map" min(80vw, 45vh) "panel" minmax(0, 1fr) / minmax(0, 1fr); }
+  .page { grid-template: "bar" auto "map" minmax(0, min(80vw, 45vh)) "panel" minmax(40px, 1fr) / minmax(0, 1fr); }
   .bar { gap: 6px 8px; }
 }
 

@@ -5,6 +5,7 @@ import ./page/almanac { Almanac }
 import ./page/bar { Bar }
 import ./page/census { Census }
 import ./page/goals { Goals }
+import ./page/labels { OrangeKey }
 import ./page/map { WetlandMap }
 import ./page/toolbox { Toolbox }
 
@@ -13,6 +14,7 @@ view Page() {
     <Bar/>
     <WetlandMap/>
     <aside class="panel">
+      <OrangeKey viewport={map.frame}/>
       <Almanac/>
       <Toolbox/>
       <Census/>

@@ -5,7 +5,7 @@ import ./life/shapes { basin_of, curves }
 import ./looking {
   click_on, color_of, colors_around, encloses, is_chalk, is_water, open_with_gpu, pixel_of,
 }
-import ./rules/places { route_between }
+import ./rules/places { Place, route_between }
 
 with test_tabs
 
@@ -126,6 +126,21 @@ test "a phone says what orange means, either way up, and a wide window leaves th
   tab = open_at(width, height)
   expect is_key_in_view(tab, width, height) == (width < 1366)
   expect is_warning_readable(tab, "Reed Pond will be cut off") == (width == 1366)
+}
+
+test "the key goes when the labels get their words back, or no pond is marked" {
+  set_time_limit(2m)
+  tab = open_at(390, 800)
+  tab.click("Zoom in")
+  expect not tab.is_visible(orange_key)
+  tab.click("Show all")
+  for pond in [Place.reed, :lava, :spring, :moon, :duck] {
+    expect tab.is_visible(orange_key)
+    exit = places.routes.first_where(route => route.from == pond) else panic("it has no route")
+    tab.press_in("Channel: {exit.title()}", "enter")
+  }
+
+  expect tab.count(css(".marked")) == 0 and not tab.is_visible(orange_key)
 }
 
 // A pond's lobes and its ring reach less than a third beyond its radius.

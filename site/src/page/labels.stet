@@ -9,11 +9,14 @@ import ./viewport { Viewport }
 // wraps.
 const widest_label: F32 = 37
 
+// On a small map, a label only has room for its name.
+fn is_tiny(viewport: Viewport) -> Bool { viewport.scale() < 3 }
+
 pub view Labels(viewport: Viewport) {
   live marked = game.wetland.works.marked_in(game.wetland.year())
   live cut_off = game.wetland.works.cut_off_at(game.wetland.level())
 
-  <ul class="labels" class.tiny={viewport.scale() < 3} aria-label="Ponds">
+  <ul class="labels" class.tiny={is_tiny(viewport)} aria-label="Ponds">
     for pond in places.ponds {
       at = viewport.to_screen(shapes.basin_of(pond).point(-pi / 2, 1.08))
       <li
@@ -32,4 +35,13 @@ pub view Labels(viewport: Viewport) {
       </li>
     }
   </ul>
+}
+
+// Says what the tiny labels leave out. A small map has no room to spare, so this heads the panel.
+pub view OrangeKey(viewport: Viewport) {
+  live marked = game.wetland.works.marked_in(game.wetland.year())
+
+  if is_tiny(viewport) and not @marked.is_empty() {
+    <p class="orange-key">"Orange ponds will be cut off before the next rain."</p>
+  }
 }

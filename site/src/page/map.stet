@@ -16,7 +16,7 @@ import ./viewport { Viewport, closest_zoom }
 // A finger or a pen counts as this button too. The others are left to the browser.
 const main_button = 0
 
-var frame = Viewport {}
+pub var frame = Viewport {}
 var pointers = gestures.Pointers.new()
 
 live outlook = Outlook {
