@@ -174,3 +174,17 @@ test "in any window, either the labels or a key that covers nothing says what or
     }
   }
 }
+
+fn are_labels_apart(tab: BrowserTab) -> Bool {
+  labels = tab.bounding_boxes(css(".labels li"))
+  labels.size == 11 and labels.all(label => labels.count(other => other.overlaps(label)) == 1)
+}
+
+test "a phone's labels are apart either way up, and held sideways it has the panel beside the map" {
+  set_time_limit(2m)
+  (width, height) = each((390, 800), (667, 375), (844, 390))
+  tab = open_at(width, height)
+  expect are_labels_apart(tab)
+  (map, panel) = (tab.bounding_box(css("canvas")), tab.bounding_box(css(".panel")))
+  expect (panel.x == map.x + map.width and panel.y == map.y) == (width > height)
+}
