@@ -188,3 +188,21 @@ test "a phone's labels are apart either way up, and held sideways it has the pan
   (map, panel) = (tab.bounding_box(css("canvas")), tab.bounding_box(css(".panel")))
   expect (panel.x == map.x + map.width and panel.y == map.y) == (width > height)
 }
+
+test "in any short, wide window, the labels are apart and the panel has room beside the map" {
+  set_time_limit(8m)
+  tab = open_at(1366, 768)
+  tab.click("Pause")
+  leave_every_pond_to_be_cut_off(tab)
+  for width in [568, 600, 640, 667, 740, 760, 761, 844, 932] {
+    for height in [320, 360, 375, 430, 560] {
+      tab.resize(width, height)
+      wait(500ms)
+      expect (width, height, are_labels_apart(tab)) == (width, height, true)
+      (map, panel) = (tab.bounding_box(css("canvas")), tab.bounding_box(css(".panel")))
+      expect tab.bounding_boxes(css(".labels li")).all(label => encloses(map, label))
+      expect panel.x == map.x + map.width and panel.y == map.y and panel.height > 200
+      expect panel.x + panel.width == F64(width) and not tab.overflows_horizontally(css(".panel"))
+    }
+  }
+}
