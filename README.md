@@ -20,7 +20,7 @@ The spec doesn't settle these. Each says what the page does today.
 - **Read the map.** An orange ring marks a pond that will be cut off before the next rain. Silver trails show this season's routes, and the top bar recalls the other seasons'. Point at a pond or a route for its numbers, or reach it with Tab. Zoom in to see the eels in a trap, and then drag the map, or let it follow Tab.
 - **Play on.** A year takes two minutes, or twenty seconds on Fast. Some are wet and one in seven is a drought. If too few silver eels reach the sea, fewer young come back. There are six challenges, and a yearbook to compare years by. A challenge's catch is judged when the year ends, by the yearbook's numbers.
 
-On a phone or an upright tablet, the map takes the whole width, with the panel below it. In a wide window the panel is beside the map. On a small map, a marked pond's label is orange but has just its name, and a line at the head of the panel says what orange means.
+On an upright phone or tablet, the map takes the whole width, with the panel below it. In a wide window, or on a phone held sideways, the panel is beside the map. On a small map, a marked pond's label is orange but has just its name, and a line at the head of the panel says what orange means.
 
 All of the ponds share one water level, so a wall stops eels but doesn't dam water. An exit that's level with the water is open. Eels in a pond that's cut off grow slowly, and none dies. Nothing is saved, so a reload starts again. Once you've built something, the browser asks first.
 
@@ -49,7 +49,8 @@ These are only tested:
 - That eels stay in the water of their ponds, even in a drought, that they grow slowly in a crowd or when cut off, and that fewer young come after a year of few spawners.
 - That each challenge can be met with the stone that there is.
 - That no challenge is met by just watching. The catches vary with the pace and the frame rate, so the tests watch for 4 years on Play and 30 on Fast at 60 frames a second, and for 14 years, three times at each pace, with uneven frames of 7 to 250 ms. Outside the tests, the wetland has been left for 140 years at each pace, at 4, 30, 60 and 144 frames a second. It met no challenge, and its best catch was 462 kg.
-- That the map fills upright windows from 761 to 1,200 pixels wide, and that every pond's label fits in windows from 320 to 1,400 pixels wide and at least 600 high.
+- That the map fills upright windows from 761 to 1,200 pixels wide, and that every pond's label fits in windows from 320 to 1,400 pixels wide and at least 600 high, and in sideways ones from 568 by 320 to 932 by 560.
+- That wherever the labels have only names, the line about orange is in view and covers no pond or label.
 - That a finger never changes a route until the caption has said what the tap will do. page/map.tests mixes taps, clicks, gestures and tools at random, beside a model that only the caption's words can change.
 - That only a click or a second tap builds, and that Tab reaches all that a pointer does and keeps it in view.
 - That the picture and the words match the rules. Tests look at the pixels of the water, eels, stones, baskets, trails and rings, on a GPU that's drawn in software. They look at the rings in each of the four kinds of year. It hasn't been tried on a real GPU.

@@ -52,6 +52,14 @@ dialog.about { width: 620px; }
   .bar { gap: 6px 8px; }
 }
 
+/* A phone held sideways has no height to share. Its bar is tighter, so that the controls fit on one
+   line, and its panel gives way before the map gets too narrow for the labels. */
+@media (540px <= width <= 760px) and (height < 600px) and (orientation: landscape) {
+  .page { grid-template: "bar bar" auto "map panel" minmax(0, 1fr) / minmax(320px, 1fr) minmax(0, 330px); }
+  .bar { padding: 4px 8px; }
+  .bar button:not([aria-label]) { padding-inline: 5px; }
+}
+
 /* An upright tablet has the panel below too, in two columns. 72vw is the wetland's own shape. */
 @media (width > 760px) and (orientation: portrait) {
   .page { grid-template: "bar" auto "map" min(72vw, 60vh) "panel" minmax(0, 1fr) / minmax(0, 1fr); }
