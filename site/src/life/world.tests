@@ -142,6 +142,20 @@ test "a trap needs a channel, and goes when that's filled in" {
   expect jobs.pieces_on(id, world.works, world.stock).is_empty()
 }
 
+test "on every day of a year, a trap is set at the lagoon's mouth and Moon Pond's channel is cut" {
+  set_time_limit(120s)
+  var world = World.for_class()
+  moon_link = route_between(:moon, :heron)
+  while world.days < 360 + 90 {
+    var worked = copy world
+    worked.work(lagoon_mouth, :trap(30))
+    expect worked.stock.traps.get(lagoon_mouth)?.weave == 30
+    worked.work(moon_link, :cut(40))
+    expect worked.works.channels[moon_link].bed == 40 and worked.works.stone_left == 65
+    world.advance(0.3)
+  }
+}
+
 test "the trails lead to the sea in the rains and inland in the flood, and begin afresh each year" {
   var world = World(1)
   world.advance(year_seconds - 1)

@@ -349,3 +349,26 @@ test "at every zoom, whatever Tab reaches on the map is wholly in view" {
 
   expect tab.is_disabled("Zoom in")
 }
+
+test "in each season, the page sets a trap and cuts a channel" {
+  set_time_limit(4m)
+  tab = open_paused()
+  for season in ["Rains", "Flood", "Ebb", "Dry"] {
+    expect tab.is_visible("Year 1 · {season}")
+    tab.click("Trap")
+    tab.type("Weave", "30")
+    tab.press_in("Trap: Tea-tree Lagoon to the sea", "enter")
+    expect caption(tab).contains("Its 30 mm trap holds 0 of 24.")
+    tab.click("Channel")
+    tab.press_in("Channel: Moon Pond to Heron Pool", "enter")
+    expect tab.is_visible("65 loads of stone left")
+
+    tab.click("Remove")
+    tab.press_in("Remove: Moon Pond to Heron Pool", "enter")
+    tab.press_in("Remove: Tea-tree Lagoon to the sea", "enter")
+    expect tab.is_visible("81 loads of stone left") and tab.is_visible("Bed at 0 cm, open now.")
+    tab.click("Fast")
+    wait(5s)
+    tab.click("Pause")
+  }
+}
