@@ -29,7 +29,8 @@ These are proved, in site/src/rules and site/src/life. Each says where its proof
 - **Every eel that enters is swimming, caught or gone to sea.** An eel is caught if it's in a trap or has been carried to the camp. The three counts always add up to the number that entered, and they're the same eels: each has a tag, which is always in just one place. Moving or feeding an eel never shrinks it or turns it into another.
 - **A trap never holds an eel smaller than its weave,** even after the weave is changed. An eel that meets a trap, in a creek or a cut channel, is held exactly when it's at least as thick as the gaps and there's room. Gaps of 25 mm or more hold no young eel, and no trap stands on dry land. That an eel meets the traps on its way is only tested.
 - **A pond is marked as cut off only if every exit lies above the coming low water.** If nobody builds meanwhile, a marked pond has no way out on the last day before the rain, and an unmarked one has a way out on every day after the Rains. The scene asks for rings round just this year's marked ponds. Drawing the rings, and the words on the labels, are only tested.
-- Stone is never made, lost or overspent, and a load does ten centimetres of digging or wall. A channel is refused only if it's above its creek's bed or stone is short, and a wall only if there's no channel, it's no higher than the bed or stone is short. A bed or a wall ends up at the height that was chosen, work on one route changes no other channel, and a job that's refused changes nothing. That a click asks for the right job, and that nothing else refuses it on the way, are only tested.
+- Stone is never made, lost or overspent, and a load does ten centimetres of digging or wall. A bed or a wall ends up at the height that was chosen, and work on one route changes no other channel.
+- **A job that the heights and the stone allow is never refused,** whatever the date. A channel is refused exactly when it's above its creek's bed or stone is short, a wall when there's no channel, it's no higher than the bed or stone is short, and a trap when there's no channel. Removing is never refused. A job that isn't refused is done, and one that is changes nothing. That a click asks for the right job, that the page passes it on, and which reason it gives, are only tested.
 - An eel that reaches the sea counts as a spawner exactly when it's silver. The yearbook has a page for each finished year, and its eels taken add up to those at the camp. Which year an eel is entered under, its weight, and the young that arrive are only tested.
 - Each challenge is met exactly when the world's own numbers say so, as below. Keeping the count of Moon Pond up to date and ticking the list are only tested.
 

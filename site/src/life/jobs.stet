@@ -8,7 +8,19 @@ import ../rules/works { Refusal, Works }
 pub type Piece = trap | wall | channel
 pub type Job = cut(Height) | wall(Height) | trap(Weave) | remove(Piece)
 
+// Only the heights and the stone have a say in this. It can't see the date or the eels.
+pub spec fn Job.is_allowed(self, id: RouteId, works: Works) -> Bool {
+  match self {
+    :cut(bed) => works.can_cut(id, bed)
+    :wall(top) => works.can_wall(id, top)
+    :trap(_) => works.channels[id].bed is not none
+    :remove(_) => true
+  }
+}
+
 pub fn Job.carry_out(self, id: RouteId, edit works: Works, edit stock: Stock) {
+  claim succeeds == @is_allowed(id, old works)
+
   // A trap is set wherever there's a channel, with the weave that was chosen, and nowhere else.
   claim if self is :trap(weave) {
     succeeds == (works.channels[id].bed is not none)

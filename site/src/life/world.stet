@@ -79,6 +79,9 @@ pub fn World.for_class() -> World {
 }
 
 pub fn World.work(edit self, id: RouteId, job: Job) {
+  // A job that the heights and the stone allow is never refused, and any other is.
+  claim succeeds == job.is_allowed(id, old @works)
+
   // A job that's refused changes nothing, and no job takes an eel to the camp or the sea.
   claim if fails { identical(self, old self) }
   claim @stock.at_camp == old @stock.at_camp and @stock.gone_to_sea == old @stock.gone_to_sea
@@ -94,6 +97,12 @@ pub fn World.work(edit self, id: RouteId, job: Job) {
 
   claim if succeeds and job is :cut(bed) { @works.channels[id].bed == bed }
   claim if succeeds and job is :wall(top) { @works.channels[id].wall == top }
+
+  // Nor is any other job quietly left undone.
+  claim if succeeds and job is :trap(weave) { @stock.traps.get(id)?.weave == weave }
+  claim if job is :remove(:trap) { not @stock.traps.has(id) }
+  claim if job is :remove(:wall) { @works.channels[id].wall is none }
+  claim if job is :remove(:channel) { @works.channels[id].bed == places.routes[id].creek }
 
   // The eels sense the change at once.
   claim if succeeds { @waterways.is_open(id) == @works.is_open(id, @level()) }

@@ -350,7 +350,7 @@ test "at every zoom, whatever Tab reaches on the map is wholly in view" {
   expect tab.is_disabled("Zoom in")
 }
 
-test "in each season, the page sets a trap and cuts a channel" {
+test "in each season, the page sets a trap, cuts a channel, walls it and removes them all" {
   set_time_limit(4m)
   tab = open_paused()
   for season in ["Rains", "Flood", "Ebb", "Dry"] {
@@ -362,9 +362,12 @@ test "in each season, the page sets a trap and cuts a channel" {
     tab.click("Channel")
     tab.press_in("Channel: Moon Pond to Heron Pool", "enter")
     expect tab.is_visible("65 loads of stone left")
+    tab.click("Wall")
+    tab.press_in("Wall: Moon Pond to Heron Pool", "enter")
+    expect tab.is_visible("57 loads of stone left")
 
     tab.click("Remove")
-    tab.press_in("Remove: Moon Pond to Heron Pool", "enter")
+    for _ in 0..2 { tab.press_in("Remove: Moon Pond to Heron Pool", "enter") }
     tab.press_in("Remove: Tea-tree Lagoon to the sea", "enter")
     expect tab.is_visible("81 loads of stone left") and tab.is_visible("Bed at 0 cm, open now.")
     tab.click("Fast")

@@ -49,6 +49,22 @@ spec fn Works.can_afford(self, id: RouteId, channel: Channel) -> Bool {
   channel.stone(id) <= @stone_left + @channels[id].stone(id)
 }
 
+// A wall stays unless the new bed would bury it.
+spec fn Channel.with_bed(self, bed: Height) -> Channel {
+  Channel { bed, wall: if (@wall else 0) > bed { @wall } else { none } }
+}
+
+// A bed can be no higher than its creek's.
+pub spec fn Works.can_cut(self, id: RouteId, bed: Height) -> Bool {
+  bed <= (routes[id].creek else bed) and @can_afford(id, @channels[id].with_bed(bed))
+}
+
+// A wall needs a channel, and has to be higher than its bed.
+pub spec fn Works.can_wall(self, id: RouteId, top: Height) -> Bool {
+  bed = @channels[id].bed
+  top > (bed else top) and @can_afford(id, Channel { bed, wall: top })
+}
+
 // These are the earlier works, with this channel on one route and no other change.
 spec fn Works.is_rebuilt(self, earlier: Works, id: RouteId, channel: Channel) -> Bool {
   identical(@channels, earlier.channels.with_item_at(id, channel))
@@ -122,10 +138,8 @@ pub fn Works.has_way_out(self, place: Place, level: Height) -> Bool {
 // Cuts a new channel, or gives an old one a new bed. A wall stays unless the new bed would bury it.
 pub fn Works.cut(edit self, id: RouteId, bed: Height) {
   claim if fails { identical(self, old self) } else { @channels[id].bed == bed }
-  spec old_wall = (old @channels)[id].wall
-  spec wanted = Channel { bed, wall: if (old_wall else 0) > bed { old_wall } else { none } }
-  claim succeeds == (bed <= (routes[id].creek else bed) and (old self).can_afford(id, wanted))
-  claim if succeeds { @is_rebuilt(old self, id, wanted) }
+  claim succeeds == (old self).can_cut(id, bed)
+  claim if succeeds { @is_rebuilt(old self, id, (old @channels)[id].with_bed(bed)) }
 
   if routes[id].creek is some(creek) and creek < bed { fail Refusal.creek_is_lower }
   wall = if @channels[id].wall is some(top) and top > bed { some(top) } else { none }
@@ -134,9 +148,10 @@ pub fn Works.cut(edit self, id: RouteId, bed: Height) {
 
 pub fn Works.build_wall(edit self, id: RouteId, top: Height) {
   claim if fails { identical(self, old self) } else { @channels[id].sill() == top }
-  spec wanted = Channel { bed: (old @channels)[id].bed, wall: top }
-  claim succeeds == (top > (wanted.bed else top) and (old self).can_afford(id, wanted))
-  claim if succeeds { @is_rebuilt(old self, id, wanted) }
+  claim succeeds == (old self).can_wall(id, top)
+  claim if succeeds {
+    @is_rebuilt(old self, id, Channel { bed: (old @channels)[id].bed, wall: top })
+  }
 
   bed = @channels[id].bed else fail Refusal.no_channel
   if top <= bed { fail Refusal.wall_too_low }
