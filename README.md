@@ -8,12 +8,6 @@ It's inspired by the ancient eel farming of the Gunditjmara people, at Budj Bim 
 
     stet run    # serves it at http://127.0.0.1:8080
 
-## Open questions for the owner
-The spec doesn't settle these. Each says what the page does today.
-- **Should a pond count as cut off when it has no way to the sea?** It's marked only when all of its own exits are closed, so two ponds that are linked only to each other aren't. With both mouths walled, "no pond cut off" can be met while none of the eleven reaches the sea.
-- **Should work be saved?** It isn't, and the first drought's low water is nearly eight minutes in on Play. The browser asks before a reload, but a tablet that drops the tab doesn't.
-- **Should a channel be filled in while eels are in it?** It can be, and they finish their swim over land. At a mouth in the Flood, that can be 200 eels for a week. None is lost.
-
 ## What you can do
 - **Build.** Choose a tool, and click a route or reach it with Tab. Cut a channel at the height you choose, put a low wall across one, or set a basket trap and choose its weave. Stone is limited, and comes back when you remove something.
 - **On a touch screen,** a finger's first tap only chooses a route, and the caption says what the tool would do there. A second tap anywhere on that route does just that. The choice outlasts a change of tool or setting. It ends with a tap elsewhere on the map, a drag, a zoom or a new start, or when a mouse or Tab comes to a pond or a route. A mouse, a pen and the keyboard act at once.
@@ -22,7 +16,11 @@ The spec doesn't settle these. Each says what the page does today.
 
 On an upright phone or tablet, the map takes the whole width, with the panel below it. In a wide window, or on a phone held sideways, the panel is beside the map. On a small map, a marked pond's label is orange but has just its name, and a line at the head of the panel says what orange means.
 
-All of the ponds share one water level, so a wall stops eels but doesn't dam water. An exit that's level with the water is open. Eels in a pond that's cut off grow slowly, and none dies. Nothing is saved, so a reload starts again. Once you've built something, the browser asks first.
+## Its limits
+- All of the ponds share one water level, so a wall stops eels but doesn't dam water. An exit that's level with the water is open.
+- A pond is cut off when all of its own exits are closed, for the marks and the challenges alike. It needn't have a way to the sea. Eels in a pond that's cut off grow slowly, and none dies.
+- A channel can be filled in with eels in it, and they finish their swim over land. None is lost.
+- Nothing is saved, so a reload starts again. Once you've built something, the browser asks first, but a tablet that drops the tab doesn't.
 
 ## The rules that it keeps
 These are proved, in site/src/rules and site/src/life. Each says where its proof stops.
@@ -32,7 +30,7 @@ These are proved, in site/src/rules and site/src/life. Each says where its proof
 - Stone is never made, lost or overspent, and a load does ten centimetres of digging or wall. A bed or a wall ends up at the height that was chosen, and work on one route changes no other channel.
 - **A job that the heights and the stone allow is never refused,** whatever the date. A channel is refused exactly when it's above its creek's bed or stone is short, a wall when there's no channel, it's no higher than the bed or stone is short, and a trap when there's no channel. Removing is never refused. A job that isn't refused is done, and one that is changes nothing. That a click asks for the right job, that the page passes it on, and which reason it gives, are only tested.
 - An eel that reaches the sea counts as a spawner exactly when it's silver. The yearbook has a page for each finished year, and its eels taken add up to those at the camp. Which year an eel is entered under, its weight, and the young that arrive are only tested.
-- Each challenge is met exactly when the world's own numbers say so, as below. Keeping the count of Moon Pond up to date and ticking the list are only tested.
+- Each challenge is met exactly when the world's own numbers say so, as below. Each step of time notes a pond that's cut off in the Dry, a job by itself notes nothing, and each year starts afresh. That a frame is made of those steps and a paused one has none, keeping the count of Moon Pond up to date, and ticking the list are only tested.
 
 | Challenge | Is met when |
 |-|-|
