@@ -38,7 +38,7 @@ These are proved, in site/src/rules and site/src/life. Each says where its proof
 | 600 kg | a finished year has 600 kg or more, and no young taken |
 | A whole Dry | a year has ended in which every pond had an open exit at every moment of the Dry, though not always the same one. What's built and removed within one pause doesn't count |
 | The detour | the Rains are over, a wall stood above the water at Tea-tree Lagoon's mouth all through them, and 200 silver eels or more have left by other mouths this year. So the wall has to go up before the year begins |
-| A drought's whole Dry | the same, of year 4, 11, 18 and so on |
+| A drought's whole Dry | a whole Dry, as above, was that of year 4, 11, 18 and so on |
 | Three years | each of the last three finished years has 450 kg or more, no young taken, and 300 silver eels or more to sea |
 
 The proofs are about calls that return, and they trust Stet's models of the page and the GPU. An index or a range that isn't proved safe is checked as the page runs.

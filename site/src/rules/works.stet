@@ -128,6 +128,10 @@ pub proof fn marks_come_true(works: Works, year: Year, pond: Place, day: Day) {
 }
 
 pub fn Works.has_way_out(self, place: Place, level: Height) -> Bool {
+  claim result == any id in 0..route_count {
+    (routes[id].from == place or routes[id].to == place) and not lies_above(@channels[id], level)
+  }
+
   for id in 0..route_count {
     if routes[id].touches(place) and @is_open(id, level) { return true }
   }
