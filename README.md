@@ -13,6 +13,9 @@ It's inspired by the ancient eel farming of the Gunditjmara people, at Budj Bim 
 - **On a touch screen,** a finger's first tap only chooses a route, and the caption says what the tool would do there. A second tap anywhere on that route does just that. The choice outlasts a change of tool or setting. It ends with a tap elsewhere on the map, a drag, a zoom or a new start, or when a mouse or Tab comes to a pond or a route. A mouse, a pen and the keyboard act at once.
 - **Read the map.** An orange ring marks a pond that will be cut off before the next rain. Silver trails show this season's routes, and the top bar recalls the other seasons'. Point at a pond or a route for its numbers, or reach it with Tab. Zoom in to see the eels in a trap, and then drag the map, or let it follow Tab.
 - **Play on.** A year takes two minutes, or twenty seconds on Fast. Some are wet and one in seven is a drought. If too few silver eels reach the sea, fewer young come back. There are six challenges, and a yearbook to compare years by. A challenge's catch is judged when the year ends, by the yearbook's numbers.
+- **Come back.** The browser keeps the wetland and the group's name, but not the tool or the zoom. It's kept as the page opens, after each job, on pausing, when a challenge is met, and every four seconds while time passes. A return visit is paused, and says which year and season it is. Start again replaces what's kept, and clears the name. If what's kept can't be read, the page says so and begins afresh.
+- **Hand it in, or hand it out.** "Save a copy", at the foot of the panel, asks for the group's name, of up to 30 characters, and downloads a file such as Blue-Herons-year-3.eels. The Yearbook shows the name as it was typed. "Open a copy" checks a file, and asks before it replaces the wetland. It refuses one that isn't a copy, is cut short or breaks a rule of the wetland.
+- **Compare plans.** Open the same copy, and do the same jobs in the same order before time moves. Each finished year's numbers, and the challenges met by its end, are then the same, whatever the pace, the frame rate, the pauses and the reloads.
 
 On an upright phone or tablet, the map takes the whole width, with the panel below it. In a wide window, or on a phone held sideways, the panel is beside the map. On a small map, a marked pond's label is orange but has just its name, and a line at the head of the panel says what orange means.
 
@@ -20,7 +23,8 @@ On an upright phone or tablet, the map takes the whole width, with the panel bel
 - All of the ponds share one water level, so a wall stops eels but doesn't dam water. An exit that's level with the water is open.
 - A pond is cut off when all of its own exits are closed, for the marks and the challenges alike. It needn't have a way to the sea. Eels in a pond that's cut off grow slowly, and none dies.
 - A channel can be filled in with eels in it, and they finish their swim over land. None is lost.
-- Nothing is saved, so a reload starts again. Once you've built something, the browser asks first, but a tablet that drops the tab doesn't.
+- A browser keeps one wetland, which is that of the tab that was opened last. An older tab can still be played, but never overwrites it, even once the newer tab is closed. There, and while the browser won't store anything, the panel says that the wetland isn't being saved. Leaving the page asks first only while it says so and something has been built.
+- **A copy isn't proof against cheating.** Someone who edits the file can change the name, the ticks or the catch, so long as the wetland still keeps its rules.
 
 ## The rules that it keeps
 These are proved, in site/src/rules and site/src/life. Each says where its proof stops.
