@@ -37,6 +37,14 @@ fn is_dry_with_pond_cut_off(world: World) -> Bool {
   world.days % 360 >= 270 and places.ponds.any(pond => not open.any(id => routes[id].touches(pond)))
 }
 
+fn note_water(world: World, edit tally: Tally) {
+  if world.days % 360 < 90 and is_passable(world, places.lagoon_mouth) {
+    tally.was_lagoon_open_in_rains = true
+  }
+
+  if is_dry_with_pond_cut_off(world) { tally.was_pond_cut_off_in_dry = true }
+}
+
 fn is_downward(passage: Passage) -> Bool { passage.toward == routes[passage.route].to }
 
 fn is_short_of(passage: Passage, mark: F32) -> Bool {
@@ -105,14 +113,10 @@ fn passage_of(eel: Eel) -> Passage {
 fn Audit.expect_step(edit self, before: World, world: World) {
   is_new_day = world.days != before.days
   if is_new_day and world.days % 90 == 0 { @crossings.fill(Crossings {}) }
-  if is_dry_with_pond_cut_off(before) { @years[before.days / 360].was_pond_cut_off_in_dry = true }
+  note_water(before, edit @years[before.days / 360])
   if is_new_day and world.days % 360 == 0 { @years.push(Tally {}) }
   var tally = @years.pop() else panic("there's always a year")
-  if world.days % 360 < 90 and is_passable(world, places.lagoon_mouth) {
-    tally.was_lagoon_open_in_rains = true
-  }
-
-  if is_dry_with_pond_cut_off(world) { tally.was_pond_cut_off_in_dry = true }
+  note_water(world, edit tally)
 
   var unseen: List<Eel?> = List.filled(world.stock.entered, none)
   for eel in before.stock.swimming { unseen[eel.tag] = eel }
@@ -148,6 +152,13 @@ fn Audit.expect_step(edit self, before: World, world: World) {
   @years.push(tally)
   expect world.past_years + [world.this_year] == @years
   expect world.traffic.during(world.season()) == @crossings
+}
+
+// A frame that's too short for a step moves no eel.
+fn Audit.expect_no_step(edit self, before: World, world: World) {
+  note_water(before, edit @years[before.days / 360])
+  expect world.stock.swimming == before.stock.swimming and world.stock.traps == before.stock.traps
+  expect world.past_years + [world.this_year] == @years and world.traffic == before.traffic
 }
 
 fn carry_home(eels: [Eel], edit tally: Tally) {
@@ -191,7 +202,11 @@ test "whatever is built, in four kinds of year, each eel keeps to the rules and 
 
     before = copy world
     world.advance(if rng.chance(0.8) { 0.125 } else { F32(rng.between(7, 125)) / 1000 })
-    audit.expect_step(before, world)
+    if world.steps == before.steps {
+      audit.expect_no_step(before, world)
+    } else {
+      audit.expect_step(before, world)
+    }
   }
 
   expect Event.all.filter(event => not audit.seen.has(event)) == []

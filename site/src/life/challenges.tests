@@ -8,12 +8,16 @@ import ./world { on_day, with_eels, with_past_years, with_spawners }
 const frame_on_play: F32 = 1.0 / 60.0
 const frame_on_fast: F32 = 6.0 / 60.0
 
-// Like the page, this judges the challenges after each frame.
+// This judges the challenges after each frame, and the world has to have ticked them too.
 fn play_frame(edit world: World, seconds: F32, edit met: Set<Challenge>) {
   world.advance(seconds)
   for challenge in Challenge.all {
     if challenge.is_met(world) { met.add(challenge) }
   }
+
+  expect Challenge.all.all(
+    challenge => not met.has(challenge) or world.challenges_met.has(challenge)
+  )
 }
 
 fn met_in_six_years(edit world: World) -> Set<Challenge> {
@@ -48,7 +52,6 @@ test "watching on Fast until year 31 meets no challenge, though several years gi
   expect world.past_years.count(year => year.kilograms() > 300) >= 3
 }
 
-// The eels' luck changes with the length of each frame, so no two classes see the same catches.
 // Here a frame takes from 7 to 250 ms, and the years include two droughts.
 test "at any pace and frame rate, watching meets no challenge, nor would a quarter more catch" {
   set_time_limit(8m)
@@ -59,7 +62,7 @@ test "at any pace and frame rate, watching meets no challenge, nor would a quart
     play_frame(edit world, frame * F32(rng.between(7, 250)) * 60 / 1000, edit met)
   }
 
-  expect met == Set()
+  expect met == Set() and world.challenges_met == []
 
   var luckier = List<Tally>()
   for year in world.past_years {
@@ -92,8 +95,7 @@ test "coarse traps in six creeks make a good catch in year 2, which counts when 
   }
 
   expect Challenge.good_catch.is_met(world)
-  expect 400 < world.past_years[0].kilograms() < 460
-  expect 730 < world.past_years[1].kilograms() < 790 and world.past_years[1].young_taken == 0
+  expect world.past_years.map(year => (year.kilograms(), year.young_taken)) == [(430, 0), (728, 0)]
 }
 
 test "fine traps in six creeks take more, but with young, so it isn't a good catch" {
@@ -173,7 +175,7 @@ test "silver eels that leave by the lagoon after the Rains don't count toward a 
   swan_mouth = route_between(:swan, :sea)
   while world.days < 350 { world.advance(frame_on_fast) }
   for id in [lagoon_mouth, swan_mouth] { world.work(id, :wall(200)) }
-  while world.days < 360 + 76 { world.advance(frame_on_fast) }
+  while world.days < 360 + 78 { world.advance(frame_on_fast) }
   world.work(swan_mouth, :remove(:wall))
   while world.season() == :rains { world.advance(frame_on_fast) }
   world.work(lagoon_mouth, :remove(:wall))
@@ -203,13 +205,13 @@ test "a detour is met just when a wall stood above the water all through the Rai
   expect Challenge.detour.is_met(world) == was_walled_throughout
 }
 
-// Walls keep new eels out of the lagoon, so that by year 7 it has no silver ones left.
+// Walls keep new eels out of the lagoon, so that by year 8 it has no silver ones left.
 test "a detour isn't met while the lagoon is open to the sea, even if no eel leaves by it" {
   set_time_limit(120s)
   var world = World.for_class(), met = Set<Challenge>()
   world.work(route_between(:reed, :lagoon), :remove(:channel))
   for pond in [Place.swamp, :sedge] { world.work(route_between(pond, :lagoon), :wall(200)) }
-  for year in 0..7 {
+  for year in 0..8 {
     while world.days < year * 360 + 90 { play_frame(edit world, frame_on_fast, edit met) }
     world.work(lagoon_mouth, :wall(200))
     while world.days < year * 360 + 200 { play_frame(edit world, frame_on_fast, edit met) }

@@ -1,5 +1,5 @@
 import ../rules/places { route_between }
-import ./world { longest_step }
+import ./world { step_seconds }
 
 const creek = route_between(:swamp, :lagoon)
 
@@ -32,6 +32,6 @@ test "when a channel closes, an eel only gets through if it's already over the s
 }
 
 test "on every route, the fastest eel can't pass both the sill and the trap in one step" {
-  stride = 12 * pace(Eel { length: 600, quirk: 0.9999 / 91 }) * longest_step
+  stride = 12 * pace(Eel { length: 600, quirk: 0.9999 / 91 }) * step_seconds
   expect curves.all(curve => curve.span() * (trap_along - sill_along) > stride)
 }

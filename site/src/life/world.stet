@@ -7,6 +7,7 @@ import ../rules/stock { Stock }
 import ../rules/trap
 import ../rules/water { Day, Height, Season, Year, year_days }
 import ../rules/works { Works }
+import ./challenges { Challenge }
 import ./instinct { habit_of }
 import ./jobs { Job }
 import ./newcomers
@@ -18,8 +19,10 @@ import ./yearbook { Tally }
 
 pub const days_a_second = 3
 
-// In a longer step, an eel could pass two landmarks at once.
-pub const longest_step: F32 = 0.125
+// Every step is the same length, so that the frames have no say in what happens. In a longer one,
+// an eel could pass two landmarks at once.
+const steps_a_second = 8
+pub const step_seconds: F32 = 1 / F32(steps_a_second)
 
 // The young arrive over this many days at the start of the flood, unless the wetland is full.
 const arrival_days = 45
@@ -28,16 +31,19 @@ const most_swimming = 5000
 // The baskets are emptied this often.
 pub const lifting_days = 10
 
-// `seconds` is how long the world has run, at its usual pace.
+// `seconds` is how long the world has run, at its usual pace, and `steps` counts the whole steps in
+// that time. `challenges_met` is in the order that they were met, and none is ever taken off it.
 pub type World {
   pub readonly works: Works = Works(),
   pub readonly stock: Stock = Stock(),
   pub readonly waterways: Waterways,
   pub readonly traffic: Traffic = Traffic(),
   pub readonly days: Size = 0,
+  pub readonly steps: Size = 0,
   pub readonly seconds: F64 = 0,
   pub readonly this_year: Tally = Tally {},
   pub readonly past_years: List<Tally> = [],
+  pub readonly challenges_met: List<Challenge> = [],
   rng: Rng,
 }
   // The yearbook has every eel that was carried to the camp, and no more spawners than went to sea.
@@ -109,6 +115,7 @@ pub fn World.work(edit self, id: RouteId, job: Job) {
 
   job.carry_out(id, edit @works, edit @stock)
   @survey()
+  @tick_off_challenges()
 }
 
 pub fn World.day(self) -> Day { @days % year_days }
@@ -133,15 +140,20 @@ pub proof fn marks_foretell(today: World, later: World, pond: Place) {
 pub fn World.has_seen(self, season: Season) -> Bool { @days >= Int(season) * water.season_days }
 
 pub fn World.advance(edit self, seconds: F32) {
-  steps = (seconds / longest_step).ceil().to_int_clamped()
-  for _ in 0..steps { @step(seconds / F32(steps)) }
+  // A frame may be too short for a step, but what has been built still stood for that moment.
+  if seconds > 0 { @watch_water() }
+  @seconds += seconds
+  while @steps < steps_in(@seconds) { @step() }
 }
 
-fn World.step(edit self, seconds: F32) {
-  // The year remembers each step of its Rains in which the lagoon was open to the sea.
+fn steps_in(seconds: F64) -> Int { (seconds * steps_a_second).floor().to_int_clamped() }
+fn days_in(steps: Size) -> Int { steps * days_a_second / steps_a_second }
+
+fn World.step(edit self) {
+  // The year remembers that the lagoon was open to the sea in its Rains, at either end of a step.
+  spec was_open = old @this_year.was_lagoon_open_in_rains or (old self).is_lagoon_open_in_rains()
   claim @this_year.was_lagoon_open_in_rains
-    == ((old @this_year.was_lagoon_open_in_rains and @days / 360 == old @days / 360)
-      or (@days % 360 < 90 and @works.is_open(lagoon_mouth, @level())))
+    == ((was_open and @days / 360 == old @days / 360) or @is_lagoon_open_in_rains())
 
   // It also remembers a pond that was cut off in its Dry, at either end of a step. The year that
   // ends takes that to the yearbook, and the next starts afresh.
@@ -155,25 +167,41 @@ fn World.step(edit self, seconds: F32) {
   }
 
   // A step can span two days, and the water differs between them.
-  @watch_ponds()
-  @seconds += seconds
-  if F64(@days + 1) <= @seconds * F64(days_a_second) { @begin_day() }
-  @watch_ponds()
-  if @season() == :rains and @works.is_open(lagoon_mouth, @level()) {
-    @this_year.was_lagoon_open_in_rains = true
-  }
+  @watch_water()
+  @steps += 1
+  if @days < days_in(@steps) { @begin_day() }
+  @watch_water()
 
   // The last eel takes the index of one that leaves, so the later ones are dealt with first.
-  for meeting in reverse @swim(seconds) { @settle(meeting) }
+  for meeting in reverse @swim() { @settle(meeting) }
+  @tick_off_challenges()
+}
+
+fn World.tick_off_challenges(edit self) {
+  for challenge in Challenge.all {
+    if not @challenges_met.has(challenge) and challenge.is_met(self) {
+      @challenges_met.push(challenge)
+    }
+  }
+}
+
+spec fn World.is_lagoon_open_in_rains(self) -> Bool {
+  @days % 360 < 90 and @works.is_open(lagoon_mouth, @level())
 }
 
 spec fn World.is_pond_cut_off_in_dry(self) -> Bool {
   @days % 360 >= 270 and any pond: Place { pond != :sea and not @works.has_way_out(pond, @level()) }
 }
 
-fn World.watch_ponds(edit self) {
+fn World.watch_water(edit self) {
+  claim @this_year.was_lagoon_open_in_rains
+    == (old @this_year.was_lagoon_open_in_rains or (old self).is_lagoon_open_in_rains())
   claim @this_year.was_pond_cut_off_in_dry
     == (old @this_year.was_pond_cut_off_in_dry or (old self).is_pond_cut_off_in_dry())
+
+  if @season() == :rains and @works.is_open(lagoon_mouth, @level()) {
+    @this_year.was_lagoon_open_in_rains = true
+  }
 
   if @season() == :dry and not @works.cut_off_at(@level()).is_empty() {
     @this_year.was_pond_cut_off_in_dry = true
@@ -182,14 +210,14 @@ fn World.watch_ponds(edit self) {
 
 data Meeting { index: Size, passage: Passage, landmark: Landmark }
 
-fn World.swim(edit self, seconds: F32) -> List<Meeting> {
+fn World.swim(edit self) -> List<Meeting> {
   (season, wet_share) = (@season(), shapes.share_at(F32(@level()) / 100))
   var meetings = List<Meeting>()
   @stock.tend((index, edit eel) => match eel.course {
-    :in_pond(pond) => swimming.circle(edit eel, pond, wet_share, seconds)
+    :in_pond(pond) => swimming.circle(edit eel, pond, wet_share, step_seconds)
     :in_channel(passage) => {
       is_open = @waterways.is_open(passage.route)
-      landmark = swimming.follow(edit eel, passage, is_open, seconds) else return
+      landmark = swimming.follow(edit eel, passage, is_open, step_seconds) else return
       meetings.push(Meeting { index, passage, landmark })
       if landmark == :far_end and passage.toward != :sea {
         habit = habit_of(eel.stage(), season)

@@ -16,16 +16,40 @@ pub fn with_spawners(world: World, spawners: Int) -> World {
 
 // A wetland that has no eels and no works.
 pub fn on_day(days: Size) -> World {
-  seconds = F64(days) / days_a_second
-  var world = World { waterways: Waterways(Works(), 0, []), days, seconds, rng: random.new(1) }
+  steps = (days * steps_a_second).ceil_div(days_a_second)
+  seconds = F64(steps) / steps_a_second
+  var world = World {
+    waterways: Waterways(Works(), 0, []),
+    days,
+    steps,
+    seconds,
+    rng: random.new(1),
+  }
+
   world.survey()
   world
 }
 
+// The eels aren't counted until the next day begins.
+pub fn with_more_eels(take world: World, eels: [Eel]) -> World {
+  for eel in eels { world.stock.admit(eel) }
+  world
+}
+
+// Compares all but the time that has passed since the last step.
+pub fn are_alike(a: World, b: World) -> Bool {
+  var luck_of_a = copy a.rng, luck_of_b = copy b.rng
+  (a.works, a.waterways, a.traffic) == (b.works, b.waterways, b.traffic)
+    and a.stock.census() == b.stock.census()
+    and (a.stock.swimming, a.stock.traps) == (b.stock.swimming, b.stock.traps)
+    and (a.days, a.steps, a.this_year, a.past_years) == (b.days, b.steps, b.this_year, b.past_years)
+    and a.challenges_met == b.challenges_met
+    and luck_of_a.bytes(32) == luck_of_b.bytes(32)
+}
+
 // A wetland in the Dry, with nothing in it but these eels.
 pub fn with_eels(eels: [Eel]) -> World {
-  var world = on_day(330)
-  for eel in eels { world.stock.admit(eel) }
+  var world = with_more_eels(on_day(330), eels)
   world.survey()
   world
 }

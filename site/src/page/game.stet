@@ -1,7 +1,6 @@
 // The world that the page shows, and its clock. It runs with or without a GPU.
 import router
 import widgets/toasts
-import ../life/challenges { Challenge }
 import ../life/jobs { Job }
 import ../life/world { World }
 import ../rules/places { RouteId }
@@ -15,22 +14,23 @@ pub table Pace | title: Str | speed: F64 {
 
 pub var wetland = World.for_class()
 pub var pace = Pace.usual
-pub var challenges_met = Set<Challenge>()
 var has_built = false
 
 // The season whose trails are drawn, or none for whichever it is now.
 pub var trail_season: Season? = none
 
 pub fn work(id: RouteId, job: Job) {
+  ticked = @wetland.challenges_met.size
   @wetland.work(id, job)
   @has_built = true
+  announce_challenges_after(ticked)
 }
 
 pub fn set_pace(chosen: Pace) { @pace = chosen }
 pub fn show_trails(season: Season?) { @trail_season = season }
 
 pub fn start_again() {
-  (@wetland, @challenges_met, @trail_season) = (World.for_class(), Set(), none)
+  (@wetland, @trail_season) = (World.for_class(), none)
   @has_built = false
 }
 
@@ -48,16 +48,15 @@ task keep_time {
   var last_frame = await Window.next_frame()
   loop {
     now = await Window.next_frame()
+    ticked = @wetland.challenges_met.size
     @wetland.advance(F32(min(now - last_frame, longest_frame_ms) / 1000 * @pace.speed))
     last_frame = now
-    tick_off_challenges()
+    announce_challenges_after(ticked)
   }
 }
 
-fn tick_off_challenges() {
-  for challenge in Challenge.all {
-    if @challenges_met.has(challenge) or not challenge.is_met(@wetland) { continue }
-    @challenges_met.add(challenge)
+fn announce_challenges_after(ticked: Size) {
+  for challenge in @wetland.challenges_met[ticked..] {
     toasts.show("Challenge met! {challenge.title}", kind: :success)
   }
 }
