@@ -2,6 +2,7 @@
 import gpu
 import graphics as g
 import shading { Quad, Rgb, Rgba, Vec2, abs, rgb, saturate, sin, smoothstep, sqrt }
+import ../life/world { World }
 import ../rules/eel { Eel, Stage }
 import ./sky { Sky }
 
@@ -15,16 +16,22 @@ table color_of(stage: Stage) -> Rgb {
   :silver  => rgb(0.78, 0.84, 0.95)
 }
 
-pub fn Figure.of(eel: Eel) -> Figure {
+// `lag` is how much of the eel's last step to leave out.
+pub fn Figure.of(eel: Eel, lag: F32 = 0) -> Figure {
   is_travelling = eel.course is :in_channel(_)
   Figure {
-    head: eel.at,
-    heading: eel.heading,
+    head: eel.at - eel.moved * lag,
+    heading: eel.heading - eel.turned * lag,
     length: 0.7 + F32(eel.length) * 0.0025,
     color: color_of(eel.stage()),
     phase: eel.quirk * 977,
     beat: if is_travelling { 16 } else { 5 },
   }
+}
+
+pub fn swimming_in(world: World) -> List<Figure> {
+  lag = world.lag()
+  world.stock.swimming.map(eel => Figure.of(eel, lag: lag))
 }
 
 pub fn draw(edit pass: g.RenderPass, figures: [Figure], sky: Sky) {

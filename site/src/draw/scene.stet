@@ -9,7 +9,7 @@ import ../rules/water { Season }
 import ../rules/works { Channel }
 import ./baskets
 import ./camp
-import ./eels { Figure }
+import ./eels
 import ./guides
 import ./marks
 import ./plants { Plants }
@@ -67,7 +67,7 @@ pub fn Scene.draw(edit self, canvas: HTMLCanvasElement, world: World, outlook: O
 fn Scene.draw_wetland(self, edit pass: g.RenderPass, world: World, sky: Sky) {
   @trails.draw(edit pass, sky)
   stones.draw(edit pass, stones.of_works(world), sky)
-  eels.draw(edit pass, world.stock.swimming.map(Figure.of), sky)
+  eels.draw(edit pass, eels.swimming_in(world), sky)
   baskets.draw(edit pass, world.stock, sky)
   swans.draw(edit pass, sky)
   @plants.draw(edit pass, sky)

@@ -23,6 +23,7 @@ pub fn circle(edit eel: Eel, pond: Place, wet_share: F32, seconds: F32) {
 pub fn follow(edit eel: Eel, passage: Passage, is_open: Bool, seconds: F32) -> Landmark? {
   if not is_open and passage.progress < along(passage, sill_along) {
     eel.course = :in_channel(turned_back(passage))
+    move_to(edit eel, eel.at, eel.heading)
     return none
   }
 
@@ -61,7 +62,12 @@ fn pace(eel: Eel) -> F32 { 0.8 + fract(eel.quirk * 91) * 0.4 }
 fn swim_toward(edit eel: Eel, goal: Vec2, speed: F32, seconds: F32) {
   gap = goal - eel.at
   distance = gap.length()
-  if distance < 0.001 { return }
-  eel.at += gap * min(speed * seconds / distance, 1)
-  eel.heading = eel.heading.mix(gap / distance, min(speed * seconds * 1.5, 1))
+  if distance < 0.001 { return move_to(edit eel, eel.at, eel.heading) }
+  at = eel.at + gap * min(speed * seconds / distance, 1)
+  move_to(edit eel, at, eel.heading.mix(gap / distance, min(speed * seconds * 1.5, 1)))
+}
+
+fn move_to(edit eel: Eel, at: Vec2, heading: Vec2) {
+  (eel.moved, eel.turned) = (at - eel.at, heading - eel.heading)
+  (eel.at, eel.heading) = (at, heading)
 }

@@ -146,6 +146,10 @@ pub fn World.advance(edit self, seconds: F32) {
   while @steps < steps_in(@seconds) { @step() }
 }
 
+// The picture is up to a step behind, so that the eels glide from one step to the next. This is the
+// share of the last step that it has yet to show.
+pub fn World.lag(self) -> F32 { F32(F64(@steps + 1) - @seconds * steps_a_second) }
+
 fn steps_in(seconds: F64) -> Int { (seconds * steps_a_second).floor().to_int_clamped() }
 fn days_in(steps: Size) -> Int { steps * days_a_second / steps_a_second }
 

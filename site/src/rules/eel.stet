@@ -21,7 +21,8 @@ pub data Passage { route: RouteId, toward: Place, progress: F32 }
 pub type Course = in_pond(Place) | in_channel(Passage)
 
 // `tag` tells one eel from another, and is given as it enters the wetland. `quirk` is a number from
-// 0 to 1 that gives each eel its own pace and habits.
+// 0 to 1 that gives each eel its own pace and habits. `moved` and `turned` are what its last step
+// added to `at` and `heading`, so that it can be drawn partway through that.
 pub data Eel {
   tag: Int = 0,
   length: Length,
@@ -29,6 +30,8 @@ pub data Eel {
   course: Course = :in_pond(:lagoon),
   at: Vec2 = vec2(0, 0),
   heading: Vec2 = vec2(0, -1),
+  moved: Vec2 = vec2(0, 0),
+  turned: Vec2 = vec2(0, 0),
   quirk: F32 = 0,
 }
 
