@@ -178,7 +178,7 @@ fn Audit.expect_leaving(edit self, eel: Eel, edit tally: Tally) {
   @seen.add(if is_silver { :spawned } else { :left_young })
 }
 
-fn any_job(edit rng: Rng) -> Job {
+pub fn any_job(edit rng: Rng) -> Job {
   match rng.below(7) {
     0 | 1 => :cut(rng.between(0, 18) * 10)
     2 => :wall(rng.between(1, 20) * 10)

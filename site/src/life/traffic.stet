@@ -1,4 +1,5 @@
 // How many eels have gone each way along each route, the last time that each season came round.
+import bytes { Bytes }
 import ../rules/places { Place, RouteId, route_count, routes }
 import ../rules/water { Season }
 
@@ -8,9 +9,17 @@ pub data Crossings { down: Int = 0, up: Int = 0 }
 const no_crossings: List<Crossings> = List.filled(route_count, Crossings {})
 
 pub type Traffic { by_season: List<List<Crossings>> }
+pub Traffic is Bytes
 
 pub fn Traffic.new() -> Traffic {
   Traffic { by_season: List.filled(Season.all.size, no_crossings) }
+}
+
+// For traffic that has been read from a file.
+pub fn Traffic.has_counts_up_to(self, most: Int) -> Bool {
+  @by_season.size == Season.all.size and @by_season.all(season => {
+    season.size == route_count and season.all(way => 0 <= way.down <= most and 0 <= way.up <= most)
+  })
 }
 
 pub fn Traffic.during(self, season: Season) -> [Crossings] { @by_season[Int(season)] }

@@ -1,4 +1,5 @@
 // What an eel can sense of the wetland on one day.
+import bytes { Bytes }
 import ../rules/eel { Eel }
 import ../rules/places { Place, RouteId, route_count, routes }
 import ../rules/water { Height }
@@ -8,6 +9,7 @@ import ../rules/works { Works }
 pub data Waters { exits: List<RouteId> = [], steps_to_sea: Int? = none, eels: Int = 0 }
 
 pub type Waterways { waters: List<Waters> } where waters.size == Place.all.size
+pub Waterways is Bytes
 
 pub fn Waterways.new(works: Works, level: Height, eels: [Eel]) -> Waterways {
   // Eels find just the channels that are open, and each pond counts just the eels that are in it.

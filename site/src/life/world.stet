@@ -1,5 +1,6 @@
 // The living wetland. Eels swim at every step, and grow and make up their minds once a day.
 
+import bytes { Bytes }
 import random { Rng }
 import ../rules/eel { Passage }
 import ../rules/places { Place, RouteId, lagoon_mouth, route_between }
@@ -26,7 +27,7 @@ pub const step_seconds: F32 = 1 / F32(steps_a_second)
 
 // The young arrive over this many days at the start of the flood, unless the wetland is full.
 const arrival_days = 45
-const most_swimming = 5000
+pub const most_swimming = 5000
 
 // The baskets are emptied this often.
 pub const lifting_days = 10
@@ -53,6 +54,9 @@ pub type World {
   claim @past_years.size == @days / year_days
   // A trap never stands on dry land.
   claim every id, _ in @stock.traps { @works.channels[id].bed is not none }
+
+// Reading one tests the claims above, and those of its parts. soundness.stet has the other rules.
+pub World is Bytes
 
 // A wetland that nobody has worked on, with eels of all ages in the ponds that a creek leads to.
 pub fn World.new(seed: Int) -> World {
@@ -150,8 +154,8 @@ pub fn World.advance(edit self, seconds: F32) {
 // share of the last step that it has yet to show.
 pub fn World.lag(self) -> F32 { F32(F64(@steps + 1) - @seconds * steps_a_second) }
 
-fn steps_in(seconds: F64) -> Int { (seconds * steps_a_second).floor().to_int_clamped() }
-fn days_in(steps: Size) -> Int { steps * days_a_second / steps_a_second }
+pub fn steps_in(seconds: F64) -> Int { (seconds * steps_a_second).floor().to_int_clamped() }
+pub fn days_in(steps: Size) -> Int { steps * days_a_second / steps_a_second }
 
 fn World.step(edit self) {
   // The year remembers that the lagoon was open to the sea in its Rains, at either end of a step.

@@ -27,6 +27,46 @@ pub type Stock {
   }
   claim @departed.size == @at_camp + @gone_to_sea
 
+// A saved stock has no list of the departed, who are all those that aren't in it.
+pub data SavedStock {
+  entered: Size,
+  swimming: List<Eel>,
+  traps: Map<RouteId, Trap>,
+  at_camp: Size,
+  gone_to_sea: Size,
+}
+
+pub Stock is StandIn {
+  fn stand_in(self) -> SavedStock {
+    SavedStock {
+      entered: @entered,
+      swimming: @swimming,
+      traps: @traps,
+      at_camp: @at_camp,
+      gone_to_sea: @gone_to_sea,
+    }
+  }
+
+  fn from_stand_in(take saved: SavedStock) -> Stock? {
+    SavedStock { entered, swimming, traps, at_camp, gone_to_sea } = take saved
+    tags = (swimming + traps.values().flat_map(trap => trap.held)).map(eel => eel.tag)
+    if entered != tags.size + at_camp + gone_to_sea { return none }
+    if not are_distinct_below(tags, entered) { return none }
+    spec departed = range_list(0, entered).filter(tag => not tags.has(tag))
+    Stock { entered, swimming, traps, at_camp, gone_to_sea, departed: proof_only(departed) }
+  }
+}
+
+fn are_distinct_below(tags: [Int], limit: Int) -> Bool {
+  var seen = Set<Int>()
+  for tag in tags {
+    if tag < 0 or tag >= limit or seen.has(tag) { return false }
+    seen.add(tag)
+  }
+
+  true
+}
+
 spec fn tagged(eels: [Eel], tag: Int) -> Int { eels.count(eel => eel.tag == tag) }
 
 pub spec fn Stock.held_at(self, route: RouteId) -> [Eel] {

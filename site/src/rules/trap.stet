@@ -1,4 +1,5 @@
 // A woven basket, which holds the eels that are too thick to slip through its gaps.
+import bytes { Bytes }
 import ./eel { Eel, slenderness }
 
 // The gap between two reeds, in millimetres.
@@ -19,6 +20,8 @@ pub type Trap { pub readonly weave: Weave, pub readonly held: List<Eel> = [] }
   // With gaps of 25 millimetres or more, all of the young get through.
   claim every eel in @held { @weave < 25 or eel.stage() != :young }
   claim @held.size <= capacity
+
+pub Trap is Bytes
 
 pub fn Trap.new(weave: Weave) -> Trap { Trap { weave } }
 

@@ -45,6 +45,31 @@ pub type Works { pub readonly channels: List<Channel>, pub readonly stone_left: 
     if channel.wall is some(top) { channel.bed is some(bed) and bed < top }
   }
 
+pub data SavedWorks { channels: List<Channel>, stone_left: Int }
+
+// Saved works are only read if they keep the claims above.
+pub Works is StandIn {
+  fn stand_in(self) -> SavedWorks { SavedWorks { channels: @channels, stone_left: @stone_left } }
+
+  fn from_stand_in(take saved: SavedWorks) -> Works? {
+    SavedWorks { channels, stone_left } = take saved
+    if channels.size != route_count { return none }
+    var unused = stone_supply
+    for id, channel in channels {
+      if not channel.can_stand_on(id) { return none }
+      unused -= channel.stone(id)
+    }
+
+    if unused < 0 or stone_left != unused { return none }
+    Works { channels, stone_left }
+  }
+}
+
+fn Channel.can_stand_on(self, id: RouteId) -> Bool {
+  bed = @bed else return routes[id].creek is none and @wall is none
+  bed <= (routes[id].creek else bed) and (@wall is none or @wall is some(top) and bed < top)
+}
+
 spec fn Works.can_afford(self, id: RouteId, channel: Channel) -> Bool {
   channel.stone(id) <= @stone_left + @channels[id].stone(id)
 }
