@@ -36,9 +36,13 @@
 .panel h2 { margin: 0; font-size: 17px; }
 .panel p { margin: 0; font-size: 13px; line-height: 1.4; font-variant-numeric: tabular-nums; }
 
-/* The key stays by the map while the panel scrolls, and the focus stops short of it. */
-.panel .orange-key { position: sticky; top: 0; z-index: 1; margin-inline: -16px; padding: 2px 16px; font-size: 12px; color: #2b1400; background: var(--marked); }
-.panel:has(.orange-key) { scroll-padding-top: 40px; }
+/* The notices stay by the map while the panel scrolls, and the focus stops short of them. */
+.notices { position: sticky; top: 0; z-index: 1; grid-column: 1 / -1; margin-inline: -16px; }
+.panel .notices p { padding: 2px 16px; font-size: 12px; }
+.orange-key { color: #2b1400; background: var(--marked); }
+.not-kept { color: white; background: #a32b22; }
+.panel:has(.notices p) { scroll-padding-top: 40px; }
+.panel:has(.notices p + p) { scroll-padding-top: 60px; }
 
 .chart { width: 100%; font-size: 10px; }
 .chart text { fill: #b3c4c9; }

@@ -5,6 +5,7 @@ import ./page/almanac { Almanac }
 import ./page/bar { Bar }
 import ./page/census { Census }
 import ./page/goals { Goals }
+import ./page/keeping { NotKept }
 import ./page/labels { OrangeKey }
 import ./page/map { WetlandMap }
 import ./page/toolbox { Toolbox }
@@ -14,7 +15,10 @@ view Page() {
     <Bar/>
     <WetlandMap/>
     <aside class="panel">
-      <OrangeKey viewport={map.frame}/>
+      <div class="notices">
+        <NotKept/>
+        <OrangeKey viewport={map.frame}/>
+      </div>
       <Almanac/>
       <Toolbox/>
       <Census/>

@@ -3,7 +3,6 @@
 import random { Rng }
 import ../rules/eel { Course, Eel, Passage }
 import ../rules/places { Place, RouteId, route_count, routes }
-import ../rules/water { Season }
 import ./jobs { Job }
 import ./shapes { sill_along, trap_along }
 import ./traffic { Crossings }

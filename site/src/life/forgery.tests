@@ -47,7 +47,9 @@ fn altered(saved: [u8], change: fn(edit LooseLesson)) -> List<u8> {
   concat([signature, bytes.encode(loose)])
 }
 
-pub fn rewritten(saved: [u8]) -> List<u8> { altered(saved, (edit _) => {}) }
+pub fn rewritten(saved: [u8]) -> List<u8> {
+  altered(saved, (edit _) => {})
+}
 
 // Gives the yearbook more pages, and moves the date on to match.
 pub fn aged(saved: [u8], years: Int) -> List<u8> {

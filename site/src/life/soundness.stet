@@ -1,6 +1,5 @@
 // The rules that a saved world has to keep, beyond those that its types claim. Play never breaks
 // one, but a file may have been altered.
-import shading { vec2 }
 import ../rules/eel { Eel }
 import ../rules/places { Place, route_count, routes }
 import ../rules/stock { Stock }
@@ -26,7 +25,9 @@ pub fn is_sound(world: World) -> Bool {
 }
 
 fn is_date_sound(world: World) -> Bool {
-  world.seconds >= 0 and world.steps == steps_in(world.seconds) and world.days == days_in(world.steps)
+  world.seconds >= 0
+    and world.steps == steps_in(world.seconds)
+    and world.days == days_in(world.steps)
 }
 
 fn is_yearbook_sound(world: World) -> Bool {
@@ -49,9 +50,11 @@ fn is_tally_sound(year: Tally, entered: Int) -> Bool {
 fn are_eels_sound(stock: Stock) -> Bool {
   stock.swimming.size + stock.traps.values().sum(basket => basket.held.size) <= most_eels
     and stock.swimming.all(is_eel_sound)
-    and stock.traps.all((id, basket) => basket.held.all(
-      eel => is_eel_sound(eel) and eel.course is :in_channel(passage) and passage.route == id
-    ))
+    and stock.traps.all(
+      (id, basket) => basket.held.all(
+        eel => is_eel_sound(eel) and eel.course is :in_channel(passage) and passage.route == id
+      )
+    )
 }
 
 // Each comparison is false of a number that's NaN. No eel swims three units in a step.
@@ -68,8 +71,8 @@ fn is_eel_sound(eel: Eel) -> Bool {
 // an eel that turns back at once has a progress of 1.001.
 fn is_on_course(eel: Eel) -> Bool {
   match eel.course {
-    :in_pond(pond) => pond != :sea
-      and (eel.at - basin_of(pond).center).length() < basin_of(pond).radius * 1.5
+    :in_pond(pond) =>
+      pond != :sea and (eel.at - basin_of(pond).center).length() < basin_of(pond).radius * 1.5
     :in_channel(passage) => routes[passage.route].touches(passage.toward)
       and 0 <= passage.progress < 1.01
       and 0 <= eel.at.x <= map_size.x
