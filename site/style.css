@@ -48,6 +48,7 @@
 .chart text { fill: #b3c4c9; }
 
 dialog.records { width: 900px; }
+dialog.records .group { white-space: pre-wrap; overflow-wrap: anywhere; }
 dialog.about { width: 620px; }
 .toasts { --toasts-inset: 70px auto auto 16px; }
 

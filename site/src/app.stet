@@ -4,6 +4,7 @@ import widgets/toasts
 import ./page/almanac { Almanac }
 import ./page/bar { Bar }
 import ./page/census { Census }
+import ./page/copies { Copies }
 import ./page/goals { Goals }
 import ./page/keeping { NotKept }
 import ./page/labels { OrangeKey }
@@ -23,6 +24,7 @@ view Page() {
       <Toolbox/>
       <Census/>
       <Goals/>
+      <Copies/>
     </aside>
     <toasts.ToastList/>
   </main>

@@ -1,5 +1,6 @@
 // All that's kept of a group's wetland, in the browser or in a copy.
 import bytes { Bytes }
+import unicode
 import ./soundness { is_sound }
 import ./world { World }
 
@@ -19,4 +20,19 @@ pub fn Lesson.to_bytes(self) -> List<u8> { concat([signature, bytes.encode(self)
 pub fn Lesson.from_bytes(saved: [u8]) -> Lesson? {
   lesson = try bytes.try_decode<Lesson>(try saved.strip_prefix(signature))
   if is_sound(lesson.world) { lesson } else { none }
+}
+
+// The year is counted from 1.
+pub fn file_name_for(group: Str, year: Int) -> Text {
+  var name = "", is_in_word = false
+  for c in group.chars {
+    // An accent or a vowel sign may be a character of its own, and then belongs to its letter.
+    is_mark = is_in_word and unicode.mark_category(c) is not none
+    belongs = unicode.is_letter(c) or unicode.is_digit(c) or is_mark
+    if belongs and not is_in_word and not name.is_empty() { name.push('-') }
+    if belongs { name.push_char(c) }
+    is_in_word = belongs
+  }
+
+  "{if name.is_empty() { "wetland" } else { name }}-year-{year}.eels"
 }

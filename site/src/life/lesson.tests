@@ -87,3 +87,14 @@ test "a copy with a damaged byte is refused, or else plays on and can be saved a
 
   expect 100 < accepted < 1000
 }
+
+test file_name_for {
+  "Blue Herons", 3              => "Blue-Herons-year-3.eels"
+  "(Blue Herons!)", 3           => "Blue-Herons-year-3.eels"
+  "Māra 2", 3                   => "Māra-2-year-3.eels"
+  "Ma\u{304}ra 2", 3            => "Ma\u{304}ra-2-year-3.eels"
+  "नीली मछली", 1                => "नीली-मछली-year-1.eels"
+  "??", 3                       => "wetland-year-3.eels"
+  "", 3                         => "wetland-year-3.eels"
+  "❤\u{fe0f} ../a_b -- c.", 100 => "a-b-c-year-100.eels"
+}

@@ -40,6 +40,11 @@ pub fn set_pace(chosen: Pace) {
 
 pub fn show_trails(season: Season?) { @trail_season = season }
 
+pub fn set_group(name: GroupName) {
+  @group = name
+  keep()
+}
+
 pub fn start_again() { replace_with(Lesson { world: World.for_class() }) }
 
 fn replace_with(lesson: Lesson) {
@@ -48,7 +53,7 @@ fn replace_with(lesson: Lesson) {
   keep()
 }
 
-fn lesson_bytes() -> List<u8> {
+pub fn lesson_bytes() -> List<u8> {
   Lesson { world: @wetland, group: @group, has_built: @has_built }.to_bytes()
 }
 

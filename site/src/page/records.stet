@@ -47,6 +47,7 @@ pub view Records(on.close) {
 
   <dialog.Dialog class="records" aria-label="Yearbook" on.close={on.close()}>
     <h2>"Yearbook"</h2>
+    if not game.group.is_empty() { <h3 class="group">{game.group}</h3> }
     <p>
       "The latest year isn't over yet. The traps are emptied every {lifting_days} days. "
       "If fewer than {enough_spawners} silver eels reach the sea, fewer young arrive the next year."
