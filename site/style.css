@@ -34,6 +34,7 @@
 .panel section { display: grid; gap: 7px; padding: 11px 0; border-top: 1px solid #ffffff1c; }
 .panel header { display: flex; justify-content: space-between; align-items: baseline; }
 .panel h2 { margin: 0; font-size: 17px; }
+.panel dialog h2 { margin-bottom: 12px; }
 .panel p { margin: 0; font-size: 13px; line-height: 1.4; font-variant-numeric: tabular-nums; }
 
 /* The notices stay by the map while the panel scrolls, and the focus stops short of them. */
@@ -42,7 +43,7 @@
 .orange-key { color: #2b1400; background: var(--marked); }
 .not-kept { color: white; background: #a32b22; }
 .panel:has(.notices p) { scroll-padding-top: 40px; }
-.panel:has(.notices p + p) { scroll-padding-top: 60px; }
+.panel:has(.notices p + p) { scroll-padding-top: 80px; }
 
 .chart { width: 100%; font-size: 10px; }
 .chart text { fill: #b3c4c9; }

@@ -206,3 +206,43 @@ test "in any short, wide window, the labels are apart and the panel has room bes
     }
   }
 }
+
+fn is_in_window(tab: BrowserTab, target: Str, width: Int, height: Int) -> Bool {
+  encloses(
+    BoundingBox { x: 0, y: 0, width: F64(width), height: F64(height) },
+    tab.bounding_box(target),
+  )
+}
+
+test "in any window, Tab reaches both commands for copies, clear of a warning that leaves the map be" {
+  set_time_limit(8m)
+  tab = open_at(1366, 768)
+  tab.click("Pause")
+  sizes = [
+    (320, 600), (390, 800), (568, 320), (667, 375), (761, 320), (932, 430), (768, 1024),
+    (1024, 600), (1400, 900),
+  ]
+  for (width, height) in sizes {
+    tab.resize(width, height)
+    wait(500ms)
+    var maps = List<BoundingBox>()
+    for is_full in [false, true] {
+      tab.set_storage_full(is_full)
+      tab.click("Pause")
+      maps.push(tab.bounding_box(css("canvas")))
+      tab.focus("Height of the bed")
+      for command in ["Save a copy", "Open a copy"] {
+        tab.press("tab")
+        expect tab.is_focused(command) and is_in_window(tab, command, width, height)
+        if not is_full { continue }
+        expect is_in_window(tab, css(".not-kept"), width, height)
+        expect not tab.bounding_box(css(".notices")).overlaps(tab.bounding_box(command))
+      }
+    }
+
+    expect maps[0] == maps[1] and not tab.overflows_horizontally(css(".panel"))
+    tab.press_in("Save a copy", "enter")
+    expect is_in_window(tab, "Save", width, height)
+    tab.press("escape")
+  }
+}

@@ -51,8 +51,11 @@ pub fn rewritten(saved: [u8]) -> List<u8> {
   altered(saved, (edit _) => {})
 }
 
-// Gives the yearbook more pages, and moves the date on to match.
+// Gives the yearbook more pages, and moves the date on to match. The weather repeats every seven
+// years, so that the same exits are open.
 pub fn aged(saved: [u8], years: Int) -> List<u8> {
+  require years % 7 == 0
+
   altered(saved, (edit loose) => {
     edit world = loose.world
     world.past_years.grow_by(years, Tally { was_pond_cut_off_in_dry: true })

@@ -1,8 +1,12 @@
 // Copies of the wetland, as files to hand in or to hand out.
+import browser
 import icons { Icon }
+import uploads
 import widgets/dialog
-import ../life/lesson { GroupName, file_name_for, longest_group_name }
+import widgets/toasts
+import ../life/lesson { GroupName, Lesson, file_name_for, longest_group_name, signature }
 import ./game
+import ./tools
 
 pub view Copies() {
   var is_naming = false
@@ -14,6 +18,14 @@ pub view Copies() {
         <Icon name={icons.download}/>
         "Save a copy"
       </button>
+      <uploads.FileButton
+        class="small"
+        multiple={false}
+        on.files={for file in value { open_copy(file) }}
+      >
+        <Icon name={icons.folder_open}/>
+        "Open a copy"
+      </uploads.FileButton>
     </div>
   </section>
   if @is_naming { <NameDialog on.close={@is_naming = false}/> }
@@ -44,4 +56,30 @@ view NameDialog(on.close) {
       </footer>
     </form>
   </dialog.Dialog>
+}
+
+action open_copy(file: File) {
+  skip if running
+
+  lesson = await lesson_in(file) else {
+    toasts.show("That file isn't a saved wetland.", kind: :error)
+    return
+  }
+
+  if await dialog.confirm(
+    "Replace this wetland?",
+    detail: "Your works, your yearbook and your challenges will be replaced by the copy's.",
+    accept: "Replace",
+    is_destructive: true,
+  ) {
+    game.bring_back(lesson)
+    tools.end_choice()
+  }
+}
+
+// A film that's chosen by mistake is refused by its first few bytes.
+fn lesson_in(file: File) -> Lesson? {
+  head = try await Files.read_bytes(Files.slice(file, 0, signature.size))
+  if head != signature.bytes { return none }
+  Lesson.from_bytes(try await Files.read_bytes(file))
 }

@@ -1,6 +1,15 @@
-import test_tabs { BrowserTab, TestFile, css }
-import ../life/lesson { Lesson }
-import ./keeping { kept_lesson, open_paused, run_fast, use, warning }
+import random
+import test_tabs { BrowserTab, TestFile, css, role, wait }
+import ../life/forgery { Forgery, aged }
+import ../life/pace { with_plan }
+import ../life/shapes { curves }
+import ../life/world { World, are_alike }
+import ../looking { tap_on }
+import ./keeping {
+  all_numbers, has_loads, is_paused, kept_lesson, open_paused, run_fast, toasts_in, use, warning,
+  yearbook_cells,
+}
+import ../rules/places
 
 with test_tabs
 
@@ -71,4 +80,146 @@ test "a copy can be saved while the browser stores nothing" {
   use(tab, "Channel", "Moon Pond to Heron Pool")
   lesson = Lesson.from_bytes(save_copy(tab, "Swans").body) else panic("it's no copy")
   expect lesson.world.works.stone_left == 65 and lesson.group == "Swans" and tab.is_visible(warning)
+}
+
+const question = "Replace this wetland?"
+const refusal = "That file isn't a saved wetland."
+
+fn choose(tab: BrowserTab, contents: [u8]) {
+  tab.add_file("chosen.eels", "application/octet-stream", contents)
+  tab.type(css("input[type=file]"), "chosen.eels")
+}
+
+fn open_and_accept(tab: BrowserTab, contents: [u8]) {
+  choose(tab, contents)
+  tab.click("Replace")
+}
+
+fn starting_copy() -> List<u8> { Lesson { world: World.for_class() }.to_bytes() }
+
+test "in another browser, a copy that's cancelled changes nothing, and one that's accepted is kept" {
+  set_time_limit(8m)
+  tab = open_paused()
+  use(tab, "Channel", "Moon Pond to Heron Pool")
+  run_fast(tab, 40s)
+  (file, numbers) = (save_copy(tab, "(Blue Herons!)"), all_numbers(tab))
+
+  other = open_paused(browser: "teacher's")
+  use(other, "Channel", "Lava Pool to Reed Pond")
+  before = kept_lesson(other).to_bytes()
+  choose(other, file.body)
+  expect other.is_visible(question)
+  other.click("Cancel")
+  expect other.is_visible("Year 1 · Rains") and has_loads(other, 72)
+  expect kept_lesson(other).to_bytes() == before
+
+  other.click("Play")
+  open_and_accept(other, file.body)
+  for _ in 0..2 {
+    wait(1s)
+    expect is_paused(other) and toasts_in(other) == ["Welcome back. This is year 3, in the Rains."]
+    expect all_numbers(other) == numbers and name_in_yearbook(other) == ["(Blue Herons!)"]
+    expect kept_lesson(other).to_bytes() == file.body
+    other.reload()
+  }
+}
+
+test "a file that isn't a copy, is cut short or breaks a rule is refused, with no question" {
+  set_time_limit(8m)
+  tab = open_paused()
+  use(tab, "Channel", "Moon Pond to Heron Pool")
+  (good, before) = (starting_copy(), kept_lesson(tab).to_bytes())
+  picture: List<u8> = [0x89, 'P', 'N', 'G', 13, 10, 26, 10] + random.new(1).bytes(5000)
+  files = [List<u8>(), picture, good[..good.size / 2].list()]
+    + Forgery.all.map(forgery => forgery.of(good))
+  for index, file in files {
+    choose(tab, file)
+    expect (index, toasts_in(tab), tab.is_visible(question)) == (index, [refusal], false)
+    tab.click(css(".toast button"))
+  }
+
+  tab.click("Pause")
+  expect has_loads(tab, 65) and kept_lesson(tab).to_bytes() == before
+  choose(tab, good)
+  expect tab.is_visible(question) and toasts_in(tab) == []
+}
+
+test "a copy ends a finger's choice, and the trails of a season that it hasn't had" {
+  set_time_limit(4m)
+  tab = open_paused()
+  run_fast(tab, 9s)
+  tab.click(role(:button, "Ebb"))
+  tap_on(tab, curves[places.route_between(:moon, :heron)].point(0.5))
+  for answer in ["Cancel", "Replace"] {
+    expect tab.has_text(css(".hint"), "Tap again")
+    choose(tab, starting_copy())
+    tab.tap(answer)
+  }
+
+  expect not tab.has_text(css(".hint"), "Tap again")
+  expect tab.attribute("Trails now", "aria-pressed") == "true"
+}
+
+test "a copy that's opened in an older tab leaves the newer tab's wetland alone" {
+  set_time_limit(2m)
+  (first, second) = (open_paused(), open_paused())
+  use(second, "Channel", "Moon Pond to Heron Pool")
+  open_and_accept(first, starting_copy())
+  expect first.is_visible(warning) and kept_lesson(second).world.works.stone_left == 65
+}
+
+test "a wetland of over 100 years opens, with all of its yearbook" {
+  set_time_limit(2m)
+  tab = open_paused()
+  open_and_accept(tab, aged(starting_copy(), 105))
+  expect toasts_in(tab) == ["Welcome back. This is year 106, in the Rains."]
+  expect kept_lesson(tab).world.past_years.size == 105
+  expect yearbook_cells(tab)[..2] == ["1", "45"]
+}
+
+type Run = play_at_60 | fast_at_60 | uneven_with_pauses | fast_at_4_with_reloads
+
+fn Run.until_year_5(self, tab: BrowserTab) {
+  var rng = random.new(1), reloads = 0
+  tab.set_frame_rate(if self == :fast_at_4_with_reloads { 4 } else { 60 })
+  button = if self is :play_at_60 | :uneven_with_pauses { "Play" } else { "Fast" }
+  tab.click(button)
+  while not tab.has_text(css(".almanac h2"), "Year 5") {
+    wait(2s)
+    if self == :uneven_with_pauses { tab.set_frame_rate(rng.between(4, 30)) }
+    must_reload = self == :fast_at_4_with_reloads and tab.is_visible("Year {reloads + 1} · Ebb")
+    if must_reload or (self == :uneven_with_pauses and rng.chance(0.05)) {
+      tab.click("Pause")
+      wait(300ms)
+      if must_reload { tab.reload() }
+      reloads += Int(must_reload)
+      tab.click(button)
+    }
+  }
+
+  tab.click("Pause")
+  expect reloads == if self == :fast_at_4_with_reloads { 4 } else { 0 }
+}
+
+// `expected` is worked out by the test itself, outside any browser.
+test "the same copy and the same plan give the same four years, however the page is run" {
+  set_time_limit(15m)
+  tab = open_paused()
+  open_and_accept(tab, starting_copy())
+  tab.click("Trap")
+  tab.type("Weave", "45")
+  use(tab, "Trap", "Tea-tree Lagoon to the sea")
+  use(tab, "Channel", "Moon Pond to Heron Pool")
+  Run.all[each(0..4)].until_year_5(tab)
+
+  var expected = with_plan(World.for_class())
+  world = kept_lesson(tab).world
+  expected.advance(F32(world.steps - expected.steps) / 8)
+  expect are_alike(world, expected) and tab.is_visible("1 of 6 done")
+  expect yearbook_cells(tab)[..28].chunks(7).map(line => line.join(" ")) == [
+    "1 45 720 466 107 0 204",
+    "2 85 720 414 276 0 547",
+    "3 35 720 529 210 0 416",
+    "4 15 720 276 269 0 534",
+  ]
 }

@@ -47,6 +47,12 @@ pub fn set_group(name: GroupName) {
 
 pub fn start_again() { replace_with(Lesson { world: World.for_class() }) }
 
+pub fn bring_back(lesson: Lesson) {
+  @pace = :paused
+  replace_with(lesson)
+  welcome_back()
+}
+
 fn replace_with(lesson: Lesson) {
   (@wetland, @group, @has_built) = (lesson.world, lesson.group, lesson.has_built)
   @trail_season = none
