@@ -1,15 +1,22 @@
 // Channels for Eels. rules/ has what's proved, life/ moves the eels, draw/ has the shaders, and
 // page/ has the controls.
+import widgets/dialog
 import widgets/toasts
 import ./page/almanac { Almanac }
 import ./page/bar { Bar }
 import ./page/census { Census }
 import ./page/copies { Copies }
+import ./page/game
 import ./page/goals { Goals }
 import ./page/keeping { NotKept }
 import ./page/labels { OrangeKey }
 import ./page/map { WetlandMap }
 import ./page/toolbox { Toolbox }
+
+// A copy replaces the wetland only if the class agrees, and there's just one way to write to
+// storage.
+claim before game.bring_back(_) { dialog.confirm returned true }
+claim never uses Storage.set except [keeping.store]
 
 view Page() {
   <main class="page dark">

@@ -18,6 +18,8 @@ pub fn Lesson.to_bytes(self) -> List<u8> { concat([signature, bytes.encode(self)
 
 // Returns none for anything but a whole lesson whose world keeps the rules.
 pub fn Lesson.from_bytes(saved: [u8]) -> Lesson? {
+  claim if result is some(found) { is_sound(found.world) }
+
   lesson = try bytes.try_decode<Lesson>(try saved.strip_prefix(signature))
   if is_sound(lesson.world) { lesson } else { none }
 }

@@ -144,10 +144,54 @@ pub proof fn marks_foretell(today: World, later: World, pond: Place) {
 pub fn World.has_seen(self, season: Season) -> Bool { @days >= Int(season) * water.season_days }
 
 pub fn World.advance(edit self, seconds: F32) {
+  // How many steps have been taken depends only on the time that has passed in all.
+  claim identical(@seconds, old @seconds + F64(seconds))
+    and @steps == max(old @steps, steps_in(@seconds))
+
+  // A frame notes the water, unless it's paused, and then does nothing but take those steps.
+  spec timeless = World { ..old self, seconds: 0 }
+  spec start = if seconds > 0 { watched(timeless) } else { timeless }
+  claim after_steps(start, @steps - start.steps) is some(end)
+    and identical(end, World { ..self, seconds: 0 })
+
+  // The clock is put aside, so that no step can depend on where the frames fall.
+  now = replace(edit @seconds, 0) + seconds
+
   // A frame may be too short for a step, but what has been built still stood for that moment.
   if seconds > 0 { @watch_water() }
-  @seconds += seconds
-  while @steps < steps_in(@seconds) { @step() }
+  while @steps < steps_in(now) {
+    invariant start.steps <= @steps <= max(start.steps, steps_in(now))
+      and identical(@seconds, F64(0))
+    invariant after_steps(start, @steps - start.steps) is some(so_far) and identical(so_far, self)
+
+    @step()
+  }
+
+  @seconds = now
+}
+
+fn stepped(take world: World) -> World? {
+  world.step()
+  world
+}
+
+fn watched(take world: World) -> World {
+  world.watch_water()
+  world
+}
+
+spec fn after_steps(world: World, count: Int) -> World? {
+  if count <= 0 { world } else { stepped(try after_steps(world, count - 1)) }
+}
+
+// Two frames leave the world just as one would that had all of their steps.
+pub proof fn frames_add_up(world: World, first: Int, second: Int) {
+  require first >= 0, second >= 0
+  claim if after_steps(watched(world), first) is some(between) {
+    identical(after_steps(watched(between), second), after_steps(watched(world), first + second))
+  }
+
+  if second > 0 { frames_add_up(world, first, second - 1) }
 }
 
 // The picture is up to a step behind, so that the eels glide from one step to the next. This is the
@@ -174,6 +218,15 @@ fn World.step(edit self) {
     not @this_year.was_pond_cut_off_in_dry and identical(@past_years, old @past_years + [last_page])
   }
 
+  // A challenge is ticked at the step that meets it, and stays ticked.
+  claim every challenge: Challenge {
+    @challenges_met.has(challenge)
+      == ((old @challenges_met).has(challenge) or challenge.is_met(self))
+  }
+
+  // Nothing is left for the next frame to note.
+  claim identical(watched(self), self)
+
   // A step can span two days, and the water differs between them.
   @watch_water()
   @steps += 1
@@ -186,6 +239,12 @@ fn World.step(edit self) {
 }
 
 fn World.tick_off_challenges(edit self) {
+  claim (old @challenges_met).is_prefix_of(@challenges_met)
+  claim every challenge: Challenge {
+    @challenges_met.has(challenge)
+      == ((old @challenges_met).has(challenge) or challenge.is_met(old self))
+  }
+
   for challenge in Challenge.all {
     if not @challenges_met.has(challenge) and challenge.is_met(self) {
       @challenges_met.push(challenge)

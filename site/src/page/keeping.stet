@@ -32,6 +32,15 @@ pub fn find() -> Found {
 pub fn keep(saved: [u8]) { @is_kept = store(@this_tab, saved) }
 
 fn store(tab: Int, saved: [u8]) -> Bool {
+  // A tab writes only under its own key, and removes only those of older tabs.
+  claim before Storage.set(_, key, text) {
+    if text is none {
+      any older: Int { older < tab and key == key_of(older) }
+    } else {
+      key == key_of(tab)
+    }
+  }
+
   tabs = tabs_with_keys()
   if tabs.any(other => other > tab) { return false }
   if not Storage.set(:local, key_of(tab), codec.base64(saved)) { return false }

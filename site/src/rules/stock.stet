@@ -29,13 +29,14 @@ pub type Stock {
 
 // A saved stock has no list of the departed, who are all those that aren't in it.
 pub data SavedStock {
-  entered: Size,
+  entered: Int,
   swimming: List<Eel>,
   traps: Map<RouteId, Trap>,
-  at_camp: Size,
-  gone_to_sea: Size,
+  at_camp: Int,
+  gone_to_sea: Int,
 }
 
+// A saved stock is only read if it keeps the claims above.
 pub Stock is StandIn {
   fn stand_in(self) -> SavedStock {
     SavedStock {
@@ -49,22 +50,83 @@ pub Stock is StandIn {
 
   fn from_stand_in(take saved: SavedStock) -> Stock? {
     SavedStock { entered, swimming, traps, at_camp, gone_to_sea } = take saved
-    tags = (swimming + traps.values().flat_map(trap => trap.held)).map(eel => eel.tag)
-    if entered != tags.size + at_camp + gone_to_sea { return none }
+    tags = tags_of(swimming, traps.values())
+    if at_camp < 0 or gone_to_sea < 0 { return none }
+    if entered != i128(at_camp) + gone_to_sea + tags.size { return none }
     if not are_distinct_below(tags, entered) { return none }
-    spec departed = range_list(0, entered).filter(tag => not tags.has(tag))
+
+    proof others_make_up_the_rest(tags, entered)
+    spec departed = others_below(tags, entered)
     Stock { entered, swimming, traps, at_camp, gone_to_sea, departed: proof_only(departed) }
   }
 }
 
+// No stock is refused, and each comes back with the same eels in the same places.
+pub proof fn stock_comes_back(stock: Stock) {
+  claim Stock.from_stand_in(stock.stand_in()) is some(back)
+    and identical(back.swimming, stock.swimming)
+    and identical(back.traps, stock.traps)
+    and (back.entered, back.at_camp, back.gone_to_sea)
+      == (stock.entered, stock.at_camp, stock.gone_to_sea)
+}
+
+fn tags_of(swimming: [Eel], traps: [Trap]) -> List<Int> {
+  claim result.size == swimming.size + traps.sum(trap => trap.held.size)
+  claim every tag: Int {
+    result.count(other => other == tag)
+      == tagged(swimming, tag) + traps.sum(trap => tagged(trap.held, tag))
+  }
+
+  var tags = swimming.map(eel => eel.tag)
+  for done, trap in traps {
+    invariant tags.size == swimming.size + traps[..done].sum(basket => basket.held.size)
+    invariant every tag: Int {
+      tags.count(other => other == tag)
+        == tagged(swimming, tag) + traps[..done].sum(basket => tagged(basket.held, tag))
+    }
+
+    tags.append(trap.held.map(eel => eel.tag))
+  }
+
+  tags
+}
+
 fn are_distinct_below(tags: [Int], limit: Int) -> Bool {
+  claim result == every tag: Int { tags.count(other => other == tag) <= Int(0 <= tag < limit) }
+
   var seen = Set<Int>()
-  for tag in tags {
+  for done, tag in tags {
+    invariant every known: Int {
+      tags[..done].count(other => other == known) == Int(seen.has(known))
+        and (0 <= known < limit or not seen.has(known))
+    }
+
+    prove tags.count(other => other == tag) >= tags[..done].count(other => other == tag) + 1
     if tag < 0 or tag >= limit or seen.has(tag) { return false }
     seen.add(tag)
   }
 
   true
+}
+
+spec fn others_below(tags: [Int], limit: Int) -> [Int] {
+  range_list(0, limit).filter(tag => not tags.has(tag))
+}
+
+proof fn others_make_up_the_rest(tags: [Int], limit: Int) {
+  require limit >= 0, every tag: Int { tags.count(other => other == tag) <= 1 }
+  claim others_below(tags, limit).size + tags.count(tag => 0 <= tag < limit) == limit
+  claim every tag: Int {
+    others_below(tags, limit).count(other => other == tag)
+      == Int(0 <= tag < limit and not tags.has(tag))
+  }
+
+  if limit > 0 {
+    others_make_up_the_rest(tags, limit - 1)
+    prove tags.count(tag => 0 <= tag < limit)
+      == tags.count(tag => 0 <= tag < limit - 1) + tags.count(tag => tag == limit - 1)
+    prove tags.count(tag => tag == limit - 1) == Int(tags.has(limit - 1))
+  }
 }
 
 spec fn tagged(eels: [Eel], tag: Int) -> Int { eels.count(eel => eel.tag == tag) }

@@ -52,10 +52,20 @@ pub Works is StandIn {
   fn stand_in(self) -> SavedWorks { SavedWorks { channels: @channels, stone_left: @stone_left } }
 
   fn from_stand_in(take saved: SavedWorks) -> Works? {
+    claim (result is not none)
+      == (saved.channels.size == route_count
+        and saved.stone_left >= 0
+        and saved.stone_left + range_list(0, route_count).sum(id => saved.channels[id].stone(id))
+          == stone_supply
+        and every id, channel in saved.channels { channel.can_stand_on(id) })
+    claim if result is some(works) { identical(works.stand_in(), saved) }
+
     SavedWorks { channels, stone_left } = take saved
     if channels.size != route_count { return none }
     var unused = stone_supply
     for id, channel in channels {
+      invariant unused + range_list(0, id).sum(done => channels[done].stone(done)) == stone_supply
+
       if not channel.can_stand_on(id) { return none }
       unused -= channel.stone(id)
     }
@@ -63,6 +73,11 @@ pub Works is StandIn {
     if unused < 0 or stone_left != unused { return none }
     Works { channels, stone_left }
   }
+}
+
+// No works are refused, and each channel and the stone come back as they were.
+pub proof fn works_come_back(works: Works) {
+  claim identical(Works.from_stand_in(works.stand_in()), some(works))
 }
 
 fn Channel.can_stand_on(self, id: RouteId) -> Bool {
