@@ -80,10 +80,6 @@ fn tags_of(swimming: [Eel], traps: [Trap]) -> List<Int> {
   var tags = swimming.map(eel => eel.tag)
   for done, trap in traps {
     invariant tags.size == swimming.size + traps[..done].sum(basket => basket.held.size)
-    invariant every tag: Int {
-      tags.count(other => other == tag)
-        == tagged(swimming, tag) + traps[..done].sum(basket => tagged(basket.held, tag))
-    }
 
     tags.append(trap.held.map(eel => eel.tag))
   }

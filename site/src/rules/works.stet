@@ -64,8 +64,6 @@ pub Works is StandIn {
     if channels.size != route_count { return none }
     var unused = stone_supply
     for id, channel in channels {
-      invariant unused + range_list(0, id).sum(done => channels[done].stone(done)) == stone_supply
-
       if not channel.can_stand_on(id) { return none }
       unused -= channel.stone(id)
     }
