@@ -13,7 +13,7 @@ It's inspired by the ancient eel farming of the Gunditjmara people, at Budj Bim 
 - **On a touch screen,** a finger's first tap only chooses a route, and the caption says what the tool would do there. A second tap anywhere on that route does just that. The choice outlasts a change of tool or setting. It ends with a tap elsewhere on the map, a drag, a zoom or a new start, or when a mouse or Tab comes to a pond or a route. A mouse, a pen and the keyboard act at once.
 - **Read the map.** An orange ring marks a pond that will be cut off before the next rain. Silver trails show this season's routes, and the top bar recalls the other seasons'. Point at a pond or a route for its numbers, or reach it with Tab. Zoom in to see the eels in a trap, and then drag the map, or let it follow Tab.
 - **Play on.** A year takes two minutes, or twenty seconds on Fast. Some are wet and one in seven is a drought. If too few silver eels reach the sea, fewer young come back. There are six challenges, and a yearbook to compare years by. A challenge's catch is judged when the year ends, by the yearbook's numbers.
-- **Come back.** The browser keeps the wetland and the group's name, but not the tool or the zoom. It's kept as the page opens, after each job, on pausing, when a challenge is met, and every four seconds while time passes. A return visit is paused, and says which year and season it is. Start again replaces what's kept, and clears the name. If what's kept can't be read, the page says so and begins afresh.
+- **Come back.** The browser keeps the wetland and the group's name, but not the tool or the zoom. It's kept as the page opens, after each job, on pausing, when a challenge is met, and about every four seconds while time passes. A return visit is paused, and says which year and season it is. Start again replaces what's kept, and clears the name. If what's kept can't be read, the page says so and begins afresh.
 - **Hand it in, or hand it out.** "Save a copy", at the foot of the panel, asks for the group's name, of up to 30 characters, and downloads a file such as Blue-Herons-year-3.eels. The Yearbook shows the name as it was typed. "Open a copy" checks a file, and asks before it replaces the wetland. It refuses one that isn't a copy, is cut short or breaks a rule of the wetland.
 - **Compare plans.** Open the same copy, and do the same jobs in the same order before time moves. Each finished year's numbers, and the challenges met by its end, are then the same, whatever the pace, the frame rate, the pauses and the reloads.
 
@@ -23,7 +23,8 @@ On an upright phone or tablet, the map takes the whole width, with the panel bel
 - All of the ponds share one water level, so a wall stops eels but doesn't dam water. An exit that's level with the water is open.
 - A pond is cut off when all of its own exits are closed, for the marks and the challenges alike. It needn't have a way to the sea. Eels in a pond that's cut off grow slowly, and none dies.
 - A channel can be filled in with eels in it, and they finish their swim over land. None is lost.
-- A browser keeps one wetland, which is that of the tab that was opened last. An older tab can still be played, but never overwrites it, even once the newer tab is closed. There, and while the browser won't store anything, the panel says that the wetland isn't being saved. Leaving the page asks first only while it says so and something has been built.
+- A browser keeps one wetland, which is that of the tab that was opened last. An older tab can still be played, but never overwrites it, even once the newer tab is closed. There, and while the browser won't store anything, the panel says that the wetland isn't being saved. Leaving the page asks first only while it says so and something has been built, on any visit since the start.
+- A browser that crashes may lose up to a minute of what it was given to keep, and clearing its data loses the wetland. A copy is the safe way to keep one.
 - **A copy isn't proof against cheating.** Someone who edits the file can change the name, the ticks or the catch, so long as the wetland still keeps its rules.
 
 ## The rules that it keeps
@@ -33,8 +34,11 @@ These are proved, in site/src/rules and site/src/life. Each says where its proof
 - **A pond is marked as cut off only if every exit lies above the coming low water.** If nobody builds meanwhile, a marked pond has no way out on the last day before the rain, and an unmarked one has a way out on every day after the Rains. The scene asks for rings round just this year's marked ponds. Drawing the rings, and the words on the labels, are only tested.
 - Stone is never made, lost or overspent, and a load does ten centimetres of digging or wall. A bed or a wall ends up at the height that was chosen, and work on one route changes no other channel.
 - **A job that the heights and the stone allow is never refused,** whatever the date. A channel is refused exactly when it's above its creek's bed or stone is short, a wall when there's no channel, it's no higher than the bed or stone is short, and a trap when there's no channel. Removing is never refused. A job that isn't refused is done, and one that is changes nothing. That a click asks for the right job, that the page passes it on, and which reason it gives, are only tested.
+- **Pace and frame rate never change what happens to the eels.** Time passes in steps that can't see the clock, and how many have been taken depends only on the time that has passed in all. Two frames leave the wetland just as one would that had all of their steps. That a year takes two minutes, and that the eels glide between steps, are only tested.
+- **No file, and nothing kept in the browser, can bring in a wetland that breaks the rules above** about the eels, the traps, the stone and the yearbook's totals. The rest of what's asked of a saved wetland is in life/soundness.stet, such as that each eel is in its pond or on a route, and that the date agrees with the clock. That's checked each time that one is read, and the checks themselves are only tested.
+- A tab writes only under its own key, and removes only older tabs'. A copy replaces the wetland only after a question has been accepted. That a newer tab gets the higher number, and that a visit reads the highest, are only tested.
 - An eel that reaches the sea counts as a spawner exactly when it's silver. The yearbook has a page for each finished year, and its eels taken add up to those at the camp. Which year an eel is entered under, its weight, and the young that arrive are only tested.
-- Each challenge is met exactly when the world's own numbers say so, as below. Each step of time notes a pond that's cut off in the Dry, a job by itself notes nothing, and each year starts afresh. That a frame is made of those steps and a paused one has none, keeping the count of Moon Pond up to date, and ticking the list are only tested.
+- Each challenge is met exactly when the world's own numbers say so, as below. Each step of time notes a pond that's cut off in the Dry, as does any frame that isn't paused. A job by itself notes nothing, and each year starts afresh. Each step ticks just the challenges that are met, and unticks none. Keeping the count of Moon Pond up to date, and showing the ticks, are only tested.
 
 | Challenge | Is met when |
 |-|-|
@@ -51,14 +55,20 @@ These are only tested:
 - How eels move: that they set out only by open channels, meet the traps on their way, turn back at a closed channel, and leave only at the sea. life/audit.tests follows every eel through each step of four years, three times, while a student builds at random, and works out the trails and the yearbook again.
 - That eels stay in the water of their ponds, even in a drought, that they grow slowly in a crowd or when cut off, and that fewer young come after a year of few spawners.
 - That each challenge can be met with the stone that there is.
-- That no challenge is met by just watching. The catches vary with the pace and the frame rate, so the tests watch for 4 years on Play and 30 on Fast at 60 frames a second, and for 14 years, three times at each pace, with uneven frames of 7 to 250 ms. Outside the tests, the wetland has been left for 140 years at each pace, at 4, 30, 60 and 144 frames a second. It met no challenge, and its best catch was 462 kg.
+- That no challenge is met by just watching. The tests watch for 30 years. Outside them, the wetland has been left for 140. It met no challenge, and its best catch was 462 kg.
+- **That a wetland that's brought back is the one that was saved, and goes on exactly as it would have.** It's proved that the works and the stock of eels lose nothing in the form that they're saved in, but not that the whole reads back. life/lesson.tests saves and brings back a wetland after every frame of five years, three times, while a student builds at random, and compares each eel with one that was never saved. It also tries 40 ways of altering a copy, and damaged bytes.
+- That the page keeps the wetland when it should, and warns when it can't. page/keeping.tests has three tabs play at once.
+- That one copy and one plan give the same four years in Chromium, at each pace and with pauses and reloads, as they do outside a browser. No other browser has been tried.
+- That Tab reaches both commands for copies, in windows from 320 by 600 and 568 by 320 up.
 - That the map fills upright windows from 761 to 1,200 pixels wide, and that every pond's label fits in windows from 320 to 1,400 pixels wide and at least 600 high, and in sideways ones from 568 by 320 to 932 by 560.
 - That wherever the labels have only names, the line about orange is in view and covers no pond or label.
 - That a finger never changes a route until the caption has said what the tap will do. page/map.tests mixes taps, clicks, gestures and tools at random, beside a model that only the caption's words can change.
 - That only a click or a second tap builds, and that Tab reaches all that a pointer does and keeps it in view.
 - That the picture and the words match the rules. Tests look at the pixels of the water, eels, stones, baskets, trails and rings, on a GPU that's drawn in software. They look at the rings in each of the four kinds of year. It hasn't been tried on a real GPU.
 
-## The code
-In site/src, rules/ has most of what's proved, life/ moves the eels through the years, draw/ has the shaders, and page/ has the controls. Start with life/world.stet and draw/scene.stet.
+Measured by hand in Chromium, a wetland that had run for 100 years opened in about 0.2 seconds. A timed save took about 6 ms of one frame and 8 of another.
 
-The page uses Stet's look, icons, dialog, toasts and data_table. It uses zoomable's rules and buttons, with gestures, but not its frame, because the map has to be redrawn sharp at each zoom and fill a window of any shape. It leaves out tooltips, since ponds and routes are places on a canvas and get a caption instead, and shortcuts, since Tab reaches every control.
+## The code
+In site/src, rules/ has most of what's proved, life/ moves the eels through the years, draw/ has the shaders, and page/ has the controls. Start with life/world.stet and draw/scene.stet. life/lesson.stet has what's saved, and saved/ records its layout, so run `stet accept` after changing that.
+
+The page uses Stet's look, icons, dialog, toasts, data_table and uploads' file button. It uses zoomable's rules and buttons, with gestures, but not its frame, because the map has to be redrawn sharp at each zoom and fill a window of any shape. It leaves out tooltips, since ponds and routes are places on a canvas and get a caption instead, and shortcuts, since Tab reaches every control. It leaves out storage's slots, which make every tab the same, where here the newest tab alone may save.
