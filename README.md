@@ -10,20 +10,22 @@ It's inspired by the ancient eel farming of the Gunditjmara people, at Budj Bim 
 
 ## What you can do
 - **Build.** Choose a tool, and click a route or reach it with Tab. Cut a channel at the height you choose, put a low wall across one, or set a basket trap and choose its weave. Stone is limited, and comes back when you remove something.
-- **On a touch screen,** a finger's first tap only chooses a route, and the caption says what the tool would do there. A second tap anywhere on that route does just that. The choice outlasts a change of tool or setting. It ends with a tap elsewhere on the map, a drag, a zoom or a new start, or when a mouse or Tab comes to a pond or a route. A mouse, a pen and the keyboard act at once.
+- **Undo.** The button in Build, or Ctrl+Z or Cmd+Z while no dialog is open, puts the last job's route back as it was just before, with the stone. It works once, at any pace and however long ago the job was done, and there's no redo. A job that was refused or changed nothing doesn't count. A reload, Start again or accepting a copy leaves nothing to undo. The date, the pace, the yearbook and the ticks stay, and so does a spoiled Dry or Rains. A job that's undone before time moves changes no year's numbers.
+- **On a touch screen,** a finger's first tap only chooses a route, and the caption says what the tool would do there. A second tap anywhere on that route does just that. The choice outlasts a change of tool or setting. It ends with a tap elsewhere on the map, a drag, a zoom, an undo or a new start, or when a mouse or Tab comes to a pond or a route. A mouse, a pen and the keyboard act at once.
 - **Read the map.** An orange ring marks a pond that will be cut off before the next rain. Silver trails show this season's routes, and the top bar recalls the other seasons'. Point at a pond or a route for its numbers, or reach it with Tab. Zoom in to see the eels in a trap, and then drag the map, or let it follow Tab.
 - **Play on.** A year takes two minutes, or twenty seconds on Fast. Some are wet and one in seven is a drought. If too few silver eels reach the sea, fewer young come back. There are six challenges, and a yearbook to compare years by. A challenge's catch is judged when the year ends, by the yearbook's numbers.
-- **Come back.** The browser keeps the wetland and the group's name, but not the tool or the zoom. It's kept as the page opens, after each job, on pausing, when a challenge is met, and about every four seconds while time passes. A return visit is paused, and says which year and season it is. Start again replaces what's kept, and clears the name. If what's kept can't be read, the page says so and begins afresh.
+- **Come back.** The browser keeps the wetland and the group's name, but not the tool or the zoom. It's kept as the page opens, after each job or undo, on pausing, when a challenge is met, and about every four seconds while time passes. A return visit is paused, and says which year and season it is. Start again replaces what's kept, and clears the name. If what's kept can't be read, the page says so and begins afresh.
 - **Hand it in, or hand it out.** "Save a copy", at the foot of the panel, asks for the group's name, of up to 30 characters, and downloads a file such as Blue-Herons-year-3.eels. The Yearbook shows the name as it was typed. "Open a copy" checks a file, and asks before it replaces the wetland. It refuses one that isn't a copy, is cut short or breaks a rule of the wetland.
 - **Compare plans.** Open the same copy, and do the same jobs in the same order before time moves. Each finished year's numbers, and the challenges met by its end, are then the same, whatever the pace, the frame rate, the pauses and the reloads.
 
-On an upright phone or tablet, the map takes the whole width, with the panel below it. In a wide window, or on a phone held sideways, the panel is beside the map. On a small map, a marked pond's label is orange but has just its name, and a line at the head of the panel says what orange means.
+On an upright phone or tablet, the map takes the whole width, with the panel below it. In a wide window, or on a phone held sideways, the panel is beside the map. On a small map, a marked pond's label is orange but has just its name, and a line at the head of the panel says what orange means. Messages show below the top bar, and never cover its buttons.
 
 ## Its limits
 - All of the ponds share one water level, so a wall stops eels but doesn't dam water. An exit that's level with the water is open.
 - A pond is cut off when all of its own exits are closed, for the marks and the challenges alike. It needn't have a way to the sea. Eels in a pond that's cut off grow slowly, and none dies.
 - A channel can be filled in with eels in it, and they finish their swim over land. None is lost.
-- A browser keeps one wetland, which is that of the tab that was opened last. An older tab can still be played, but never overwrites it, even once the newer tab is closed. There, and while the browser won't store anything, the panel says that the wetland isn't being saved. Leaving the page asks first only while it says so and something has been built, on any visit since the start.
+- Once time has moved, Undo can only come near a trap's old catch. The eels that the job freed go back in from wherever they're swimming, while there's room. Those that have reached the sea, the camp or another trap stay there. Eels that the trap has caught since stay in it, unless its old weave lets them through, or the job was to set it.
+- A browser keeps one wetland, which is that of the tab that was opened last. An older tab can still be played, but never overwrites it, even once the newer tab is closed. There, and while the browser won't store anything, the panel says that the wetland isn't being saved. Leaving the page asks first only while it says so and something has been built, on any visit since the start, even if it was undone.
 - A browser that crashes may lose up to a minute of what it was given to keep, and clearing its data loses the wetland. A copy is the safe way to keep one.
 - **A copy isn't proof against cheating.** Someone who edits the file can change the name, the ticks or the catch, so long as the wetland still keeps its rules.
 
