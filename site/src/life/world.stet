@@ -122,6 +122,31 @@ pub fn World.work(edit self, id: RouteId, job: Job) {
   @tick_off_challenges()
 }
 
+// Takes back the one job that has been done on this route since the world was as in `before`.
+pub fn World.undo(edit self, id: RouteId, before: World) {
+  require @is_one_job_after(before, id)
+
+  @works = before.works
+  if @steps == before.steps {
+    // The order of the eels and the day's counts decide what each does next, so they go back too.
+    (@stock, @waterways) = (before.stock, before.waterways)
+  } else {
+    @stock.put_trap_back(id, before.stock.traps.get(id))
+    @survey()
+  }
+}
+
+// No other channel has changed since `before`, and no eel has left unless a step has been taken.
+pub fn World.is_one_job_after(self, before: World, id: RouteId) -> Bool {
+  for other, channel in @works.channels {
+    if other != id and channel != before.works.channels[other] { return false }
+  }
+
+  (now, then) = (@stock, before.stock)
+  @steps > before.steps
+    or (@steps, now.at_camp, now.gone_to_sea) == (before.steps, then.at_camp, then.gone_to_sea)
+}
+
 pub fn World.day(self) -> Day { @days % year_days }
 pub fn World.season(self) -> Season { water.season_of(@day()) }
 pub fn World.year_number(self) -> Size { @days / year_days }

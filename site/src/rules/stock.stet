@@ -225,6 +225,23 @@ pub fn Stock.remove_trap(edit self, route: RouteId) {
   @swimming.extend(trap.held)
 }
 
+// Puts a route's trap back as it once was, or removes it if there was none. Of the eels that it
+// held then, those that are still swimming go back in while there's room.
+pub fn Stock.put_trap_back(edit self, route: RouteId, earlier: Trap?) {
+  trap = earlier else return @remove_trap(route)
+  @set_trap(route, trap.weave)
+  for eel in trap.held { @catch_again(route, eel) }
+}
+
+// The eel may have grown and swum far since. It keeps its length, and goes back to where it lay.
+fn Stock.catch_again(edit self, route: RouteId, earlier: Eel) {
+  index = @swimming.find_where(eel => eel.tag == earlier.tag) else return
+  returned = Eel { ..@swimming[index], course: earlier.course, at: earlier.at }
+  if edit @traps.get(route) is some(trap) and trap.catch_eel(returned) {
+    _ = @swimming.swap_remove(index)
+  }
+}
+
 // Empties a basket, and returns the eels that are carried to the camp.
 pub fn Stock.lift_trap(edit self, route: RouteId) -> List<Eel> {
   claim @at_camp == old @at_camp + result.size and @swimming.size == old @swimming.size

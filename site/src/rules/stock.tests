@@ -24,6 +24,18 @@ test "removing a trap frees the eels in it, but not those already carried home" 
   expect stock.census() == Census { entered: 2, swimming: 1, caught: 1, gone_to_sea: 0 }
 }
 
+test "a trap that's put back takes its freed eels only while it has room" {
+  var stock = stock_of([600, 700] + List.filled(23, eel.Length(1000)))
+  stock.set_trap(4, 30)
+  for index in [1, 0] { _ = stock.meet_trap(index, 4) }
+  earlier = copy stock
+  stock.set_trap(4, 50)
+  for index in reverse 0..25 { _ = stock.meet_trap(index, 4) }
+  stock.put_trap_back(4, earlier.traps.get(4))
+  expect stock.census() == Census { entered: 25, swimming: 1, caught: 24, gone_to_sea: 0 }
+  expect stock.traps.get(4)?.weave == 30 and stock.swimming[0].length == 600
+}
+
 type Spot = Int where 0 <= it <= 1
 type Step = set(Spot, Weave) | meet(Spot, u8) | leave(u8) | lift(Spot) | remove(Spot)
 
