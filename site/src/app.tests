@@ -136,6 +136,18 @@ test "a click on a dotted line cuts a channel, and the pond keeps its ring unles
   expect not is_ringed(tab, :moon)
 }
 
+test "Undo brings back the dry land and the ring at once" {
+  set_time_limit(8m)
+  tab = open_with_gpu()
+  tab.click("Pause")
+  site = curves[route_between(:moon, :heron)].point(0.5)
+  click_on(tab, site)
+  expect is_water(color_of(tab, site)) and not is_ringed(tab, :moon)
+  tab.click("Undo")
+  wait(250ms)
+  expect not is_water(color_of(tab, site)) and is_ringed(tab, :moon)
+}
+
 test "a route is highlighted from a finger's first tap until its second" {
   set_time_limit(8m)
   tab = open_with_gpu()

@@ -13,9 +13,9 @@ import ../rules/places
 
 with test_tabs
 
-const name_field = css("dialog input")
+pub const name_field = css("dialog input")
 
-fn save_copy(tab: BrowserTab, name: Str) -> TestFile {
+pub fn save_copy(tab: BrowserTab, name: Str) -> TestFile {
   count = tab.downloads().size
   tab.click("Save a copy")
   tab.type(name_field, name)
@@ -85,17 +85,17 @@ test "a copy can be saved while the browser stores nothing" {
 const question = "Replace this wetland?"
 const refusal = "That file isn't a saved wetland."
 
-fn choose(tab: BrowserTab, contents: [u8]) {
+pub fn choose(tab: BrowserTab, contents: [u8]) {
   tab.add_file("chosen.eels", "application/octet-stream", contents)
   tab.type(css("input[type=file]"), "chosen.eels")
 }
 
-fn open_and_accept(tab: BrowserTab, contents: [u8]) {
+pub fn open_and_accept(tab: BrowserTab, contents: [u8]) {
   choose(tab, contents)
   tab.click("Replace")
 }
 
-fn starting_copy() -> List<u8> { Lesson { world: World.for_class() }.to_bytes() }
+pub fn starting_copy() -> List<u8> { Lesson { world: World.for_class() }.to_bytes() }
 
 test "in another browser, a copy that's cancelled changes nothing, and one that's accepted is kept" {
   set_time_limit(8m)

@@ -3,8 +3,9 @@ import router
 import widgets/toasts
 import ../life/jobs { Job }
 import ../life/lesson { GroupName, Lesson }
+import ../life/undo { LastJob }
 import ../life/world { World }
-import ../rules/places { RouteId }
+import ../rules/places { RouteId, routes }
 import ../rules/water { Season }
 import ./keeping
 
@@ -25,11 +26,20 @@ pub var pace = if @found is :lesson(_) { Pace.paused } else { Pace.usual }
 // The season whose trails are drawn, or none for whichever it is now.
 pub var trail_season: Season? = none
 
+var last_job: LastJob? = none
+pub live can_undo = @last_job is not none
+
 pub fn work(id: RouteId, job: Job) {
   ticked = @wetland.challenges_met.size
-  @wetland.work(id, job)
+  undo.work(edit @wetland, edit @last_job, id, job)
   @has_built = true
   announce_challenges_after(ticked)
+  keep()
+}
+
+pub fn undo_last_job() {
+  id = undo.take_back(edit @wetland, edit @last_job) else return
+  toasts.show("Undid the last job on {routes[id].title()}.")
   keep()
 }
 
@@ -55,7 +65,7 @@ pub fn bring_back(lesson: Lesson) {
 
 fn replace_with(lesson: Lesson) {
   (@wetland, @group, @has_built) = (lesson.world, lesson.group, lesson.has_built)
-  @trail_season = none
+  (@trail_season, @last_job) = (none, none)
   keep()
 }
 

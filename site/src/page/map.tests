@@ -178,7 +178,7 @@ fn is_choice_kept(tab: BrowserTab, interrupt: fn()) -> Bool {
   is_kept
 }
 
-test "a choice ends with a tap elsewhere, a drag, a pinch, a zoom or a new start" {
+test "a choice ends with a tap elsewhere, a drag, a pinch, a zoom, an undo or a new start" {
   set_time_limit(4m)
   tab = open_paused()
   for at in [open_land, basin_of(:swamp).center, curves[route_between(:lava, :reed)].point(0.5)] {
@@ -193,6 +193,9 @@ test "a choice ends with a tap elsewhere, a drag, a pinch, a zoom or a new start
   expect not is_choice_kept(tab, () => {
     for button in ["Zoom in", "Show all"] { tab.tap(button) }
   })
+
+  tab.press_in("Remove: Reed Pond to Tea-tree Lagoon", "enter")
+  expect not is_choice_kept(tab, () => tab.tap("Undo"))
 
   expect not is_choice_kept(tab, () => {
     for button in ["Start again", "Clear the wetland"] { tab.tap(button) }

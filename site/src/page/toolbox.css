@@ -1,3 +1,8 @@
+/* Undo reaches into the space round the heading, so that it takes no height from the tools. */
+.build { gap: 10px; }
+.build button { align-self: center; margin-block: -4px; }
+.build span { margin-inline-start: auto; text-align: end; }
+
 .tools { display: grid; grid-template-columns: repeat(4, 1fr); gap: 5px; }
 .tools button { flex-direction: column; gap: 2px; height: auto; padding: 6px 0; font-size: 12px; }
 .tools button[aria-pressed="true"] { color: var(--primary-foreground); background: var(--primary); }

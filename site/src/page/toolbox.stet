@@ -16,8 +16,12 @@ pub view Toolbox() {
   live stone = game.wetland.works.stone_left
 
   <section>
-    <header>
+    <header class="build">
       <h2>"Build"</h2>
+      <button class="small" disabled={not game.can_undo} on.click={tools.undo()}>
+        <Icon name={icons.undo_2}/>
+        "Undo"
+      </button>
       <span class="muted">"{@stone.with_noun("load", "loads")} of stone left"</span>
     </header>
     <div class="tools" role="group" aria-label="Tool">

@@ -73,3 +73,8 @@ pub fn use_on(id: RouteId, along: F32) {
   job = job_at(id, along) else return
   game.work(id, job) catch refusal { toasts.show(advice.explain(refusal)) }
 }
+
+pub fn undo() {
+  game.undo_last_job()
+  end_choice()
+}

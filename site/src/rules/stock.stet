@@ -227,7 +227,7 @@ pub fn Stock.remove_trap(edit self, route: RouteId) {
 
 // Puts a route's trap back as it once was, or removes it if there was none. Of the eels that it
 // held then, those that are still swimming go back in while there's room.
-pub fn Stock.put_trap_back(edit self, route: RouteId, earlier: Trap?) {
+pub fn Stock.put_trap_back(edit self, route: RouteId, earlier: read Trap?) {
   trap = earlier else return @remove_trap(route)
   @set_trap(route, trap.weave)
   for eel in trap.held { @catch_again(route, eel) }

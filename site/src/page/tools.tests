@@ -1,0 +1,158 @@
+// Undoing the last job, from the page.
+import test_tabs { BrowserTab, css, wait }
+import ../life/lesson { Lesson }
+import ./copies { open_and_accept, save_copy, starting_copy }
+import ./keeping {
+  all_numbers, has_loads, is_paused, kept_lesson, open_paused, run_fast, toasts_in, use,
+  yearbook_cells,
+}
+
+with test_tabs
+
+const moon_link = "Moon Pond to Heron Pool"
+const lava_link = "Lava Pool to Reed Pond"
+const trapped = "Great Swamp to Tea-tree Lagoon"
+
+fn about(tab: BrowserTab, route: Str) -> Text {
+  tab.click("Channel")
+  tab.focus("Channel: {route}")
+  tab.texts(css(".hint span")).join("")
+}
+
+fn is_moon_pond_marked(tab: BrowserTab) -> Bool {
+  tab.texts(css(".marked")).has("Moon Pond is cut off")
+}
+
+fn run_until(tab: BrowserTab, date: Str) {
+  tab.click("Fast")
+  while not tab.is_visible(date) { wait(250ms) }
+  tab.click("Pause")
+}
+
+test "Undo takes a channel back once, says so, and the mark and the caption follow" {
+  set_time_limit(4m)
+  tab = open_paused()
+  numbers = all_numbers(tab)
+  expect tab.is_disabled("Undo")
+  use(tab, "Channel", moon_link)
+  expect has_loads(tab, 65) and not is_moon_pond_marked(tab)
+
+  tab.click("Undo")
+  expect has_loads(tab, 81) and is_moon_pond_marked(tab) and about(tab, moon_link) == "Dry land."
+  expect toasts_in(tab) == ["Undid the last job on Moon Pond to Heron Pool."]
+  expect tab.is_disabled("Undo") and is_paused(tab) and all_numbers(tab) == numbers
+}
+
+test "Undo digs out a wall that was buried" {
+  set_time_limit(2m)
+  tab = open_paused()
+  use(tab, "Channel", moon_link)
+  use(tab, "Wall", moon_link)
+  expect has_loads(tab, 57)
+  tab.click("Channel")
+  tab.type("Height of the bed", "130")
+  use(tab, "Channel", moon_link)
+  expect has_loads(tab, 74)
+
+  tab.click("Undo")
+  expect has_loads(tab, 57)
+    and about(tab, moon_link) == "Bed at 40 cm, wall up to 120 cm, open now."
+}
+
+test "a trap that's removed or rewoven comes back with its eels, and three years go as they would" {
+  set_time_limit(8m)
+  tab = open_paused()
+  (file, counts) = (save_copy(tab, ""), tab.texts(css("section:has(.fates)")))
+  tab.click("Trap")
+  tab.type("Weave", "50")
+  for tool in ["Remove", "Trap"] {
+    use(tab, tool, trapped)
+    expect tab.texts(css("section:has(.fates)")) != counts
+    tab.click("Undo")
+    expect about(tab, trapped) == "Bed at 10 cm, open now. Its 45 mm trap holds 3 of 24."
+    expect tab.texts(css("section:has(.fates)")) == counts
+    expect Lesson { world: kept_lesson(tab).world }.to_bytes() == file.body
+  }
+
+  run_until(tab, "Year 4 · Rains")
+  years = yearbook_cells(tab)[..21].list()
+  open_and_accept(tab, file.body)
+  run_until(tab, "Year 4 · Rains")
+  expect yearbook_cells(tab)[..21] == years and years[20] == "169"
+}
+
+test "a trap that's put back while time passes has its eels, and the wetland opens again" {
+  set_time_limit(2m)
+  tab = open_paused()
+  use(tab, "Remove", trapped)
+  run_fast(tab, 500ms)
+  tab.click("Undo")
+  tab.reload()
+  expect toasts_in(tab) == ["Welcome back. This is year 1, in the Rains."]
+  expect about(tab, trapped) == "Bed at 10 cm, open now. Its 45 mm trap holds 3 of 24."
+}
+
+test "Undo passes over a refusal, a job that changed nothing and a saved copy, and is kept" {
+  set_time_limit(4m)
+  tab = open_paused()
+  use(tab, "Channel", moon_link)
+  use(tab, "Trap", "Lava Pool to Frog Marsh")
+  expect toasts_in(tab) == ["There's no channel here yet. Cut one first."]
+  use(tab, "Channel", moon_link)
+  _ = save_copy(tab, "Swans")
+  expect has_loads(tab, 65)
+
+  tab.click("Undo")
+  expect has_loads(tab, 81)
+  tab.reload()
+  expect has_loads(tab, 81) and kept_lesson(tab).group == "Swans"
+}
+
+test "a reload, a new start or a copy leaves nothing to undo, unless it's cancelled" {
+  set_time_limit(4m)
+  tab = open_paused()
+  use(tab, "Channel", moon_link)
+  tab.reload()
+  expect has_loads(tab, 65) and tab.is_disabled("Undo")
+
+  use(tab, "Channel", lava_link)
+  for answer in ["Cancel", "Clear the wetland"] {
+    tab.click("Start again")
+    tab.click(answer)
+    expect tab.is_enabled("Undo") == (answer == "Cancel")
+  }
+
+  use(tab, "Channel", moon_link)
+  for answer in ["Cancel", "Replace"] {
+    copies.choose(tab, starting_copy())
+    tab.click(answer)
+    expect tab.is_enabled("Undo") == (answer == "Cancel")
+  }
+}
+
+test "a wall that's undone within a pause leaves the Dry whole, and one that stood a day doesn't" {
+  set_time_limit(4m)
+  tab = open_paused()
+  links = [
+    "Reed Pond to Great Swamp",
+    lava_link,
+    "Spring Pond to Great Swamp",
+    moon_link,
+    "Duck Hole to Swan Reach",
+  ]
+  for link in links { use(tab, "Channel", link) }
+  expect has_loads(tab, 44)
+  run_fast(tab, 13s)
+  expect 279 <= kept_lesson(tab).world.days <= 285
+
+  use(tab, "Wall", moon_link)
+  pace = each("Pause", "Play")
+  tab.click(pace)
+  wait(500ms)
+  tab.click("Pause")
+  tab.click("Undo")
+  expect has_loads(tab, 44)
+  run_until(tab, "Year 2 · Rains")
+  expect tab.texts(css(".met")).has("Done: Keep every pond from being cut off for a whole Dry.")
+    == (pace == "Pause")
+}
