@@ -12,6 +12,7 @@ import ./page/keeping { NotKept }
 import ./page/labels { OrangeKey }
 import ./page/map { WetlandMap }
 import ./page/toolbox { Toolbox }
+import ./page/tools
 
 // A copy replaces the wetland only if the class agrees, and there's just one way to write to
 // storage.
@@ -19,7 +20,7 @@ claim before game.bring_back(_) { dialog.confirm returned true }
 claim never uses Storage.set except [keeping.store]
 
 view Page() {
-  <main class="page dark">
+  <main class="page dark" on.keydown={tools.hear_key(event)}>
     <Bar/>
     <WetlandMap/>
     <aside class="panel">

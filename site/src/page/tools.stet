@@ -1,4 +1,5 @@
 // The tool in hand, its settings, and what it's pointed at.
+import widgets/shortcuts
 import widgets/toasts
 import ../life/jobs { Job }
 import ../rules/places { RouteId }
@@ -77,4 +78,12 @@ pub fn use_on(id: RouteId, along: F32) {
 pub fn undo() {
   game.undo_last_job()
   end_choice()
+}
+
+const undo_shortcut = shortcuts.Command { id: "undo", label: "Undo", keys: "mod+z" }
+var listener = shortcuts.Listener()
+
+// An open dialog keeps its keys to itself, so they never come here.
+pub fn hear_key(event: KeyEvent) {
+  if game.can_undo and @listener.press(event, [undo_shortcut]) is not none { undo() }
 }

@@ -1,7 +1,10 @@
 // Undoing the last job, from the page.
 import test_tabs { BrowserTab, css, wait }
 import ../life/lesson { Lesson }
-import ./copies { open_and_accept, save_copy, starting_copy }
+import ../life/shapes { curves }
+import ../looking { click_on, tap_on }
+import ../rules/places { route_between }
+import ./copies { name_field, open_and_accept, save_copy, starting_copy }
 import ./keeping {
   all_numbers, has_loads, is_paused, kept_lesson, open_paused, run_fast, toasts_in, use,
   yearbook_cells,
@@ -40,6 +43,8 @@ test "Undo takes a channel back once, says so, and the mark and the caption foll
   tab.click("Undo")
   expect has_loads(tab, 81) and is_moon_pond_marked(tab) and about(tab, moon_link) == "Dry land."
   expect toasts_in(tab) == ["Undid the last job on Moon Pond to Heron Pool."]
+  tab.press("ctrl+z")
+  expect toasts_in(tab).size == 1
   expect tab.is_disabled("Undo") and is_paused(tab) and all_numbers(tab) == numbers
 }
 
@@ -99,8 +104,11 @@ test "Undo passes over a refusal, a job that changed nothing and a saved copy, a
   use(tab, "Trap", "Lava Pool to Frog Marsh")
   expect toasts_in(tab) == ["There's no channel here yet. Cut one first."]
   use(tab, "Channel", moon_link)
-  _ = save_copy(tab, "Swans")
-  expect has_loads(tab, 65)
+  tab.click("Save a copy")
+  tab.press_in(name_field, "ctrl+z")
+  tab.type(name_field, "Swans")
+  tab.click("Save")
+  expect has_loads(tab, 65) and tab.downloads().size == 1
 
   tab.click("Undo")
   expect has_loads(tab, 81)
@@ -155,4 +163,69 @@ test "a wall that's undone within a pause leaves the Dry whole, and one that sto
   run_until(tab, "Year 2 · Rains")
   expect tab.texts(css(".met")).has("Done: Keep every pond from being cut off for a whole Dry.")
     == (pace == "Pause")
+}
+
+test "Ctrl+Z undoes just the last job, a season later, and the wetland plays on" {
+  set_time_limit(4m)
+  tab = open_paused()
+  for link in [moon_link, lava_link] { use(tab, "Channel", link) }
+  expect has_loads(tab, 56)
+  tab.click("Play")
+  while not tab.is_visible("Year 1 · Flood") { wait(1s) }
+
+  tab.press("ctrl+z")
+  expect has_loads(tab, 65) and tab.is_visible("Year 1 · Flood")
+  expect tab.attribute("Play", "aria-pressed") == "true"
+  expect about(tab, lava_link).starts_with("Bed at 130 cm,")
+  expect about(tab, moon_link) == "Bed at 40 cm, open now."
+}
+
+const moon_site = curves[route_between(:moon, :heron)].point(0.5)
+
+test "Ctrl+Z and Cmd+Z work after a click on the map or from a slider, and keys like them don't" {
+  set_time_limit(2m)
+  tab = open_paused()
+  for shortcut in ["ctrl+z", "meta+z"] {
+    click_on(tab, moon_site)
+    if shortcut == "meta+z" { tab.focus("Height of the bed") }
+    for other in ["z", "ctrl+shift+z", "ctrl+alt+z", "ctrl+y"] { tab.press(other) }
+    expect has_loads(tab, 65)
+    tab.press(shortcut)
+    expect has_loads(tab, 81)
+  }
+}
+
+test "Ctrl+Z ends a finger's choice only if there's a job to undo" {
+  set_time_limit(2m)
+  tab = open_paused()
+  use(tab, "Channel", lava_link)
+  for has_job in [true, false] {
+    tap_on(tab, moon_site)
+    tab.press("ctrl+z")
+    expect tab.has_text(css(".hint"), "Tap again") == not has_job
+  }
+}
+
+test "Ctrl+Z does nothing while any dialog is open, wherever the focus goes" {
+  set_time_limit(4m)
+  tab = open_paused()
+  use(tab, "Channel", moon_link)
+  for opener in ["Yearbook", "About", "Start again", "Save a copy", "Open a copy"] {
+    use(tab, "Trap", "Lava Pool to Frog Marsh")
+    if opener == "Open a copy" { copies.choose(tab, starting_copy()) } else { tab.click(opener) }
+    tab.press("ctrl+z")
+    tab.click("Dismiss")
+    tab.press("ctrl+z")
+    for _ in 0..5 {
+      tab.press("tab")
+      tab.press("ctrl+z")
+    }
+
+    expect tab.count(css("dialog[open]")) == 1
+    tab.press("escape")
+    expect (opener, has_loads(tab, 65)) == (opener, true)
+  }
+
+  tab.press("ctrl+z")
+  expect has_loads(tab, 81)
 }
