@@ -51,7 +51,9 @@
 dialog.records { width: 900px; }
 dialog.records .group { white-space: pre-wrap; overflow-wrap: anywhere; }
 dialog.about { width: 620px; }
-.toasts { --toasts-inset: 70px auto auto 16px; }
+
+/* The messages hang below the bar, however many lines that takes. */
+.toasts { --toasts-inset: calc(var(--map-top) + 12px) auto auto 16px; }
 
 @media (max-width: 760px) {
   .page { grid-template: "bar" auto "map" minmax(0, min(80vw, 45vh)) "panel" minmax(40px, 1fr) / minmax(0, 1fr); }

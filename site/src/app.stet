@@ -34,6 +34,6 @@ view Page() {
       <Goals/>
       <Copies/>
     </aside>
-    <toasts.ToastList/>
+    <toasts.ToastList style.--map-top="{map.top}px"/>
   </main>
 }

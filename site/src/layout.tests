@@ -1,6 +1,6 @@
 // How the map and the panel share windows of different shapes.
 import shading { vec2 }
-import test_tabs { BoundingBox, BrowserTab, css, open_tab, wait }
+import test_tabs { BoundingBox, BrowserTab, css, open_tab, role, wait }
 import ./life/shapes { basin_of, curves }
 import ./looking {
   click_on, color_of, colors_around, encloses, is_chalk, is_water, open_with_gpu, pixel_of,
@@ -244,5 +244,54 @@ test "in any window, Tab reaches both commands for copies, clear of a warning th
     tab.press_in("Save a copy", "enter")
     expect is_in_window(tab, "Save", width, height)
     tab.press("escape")
+  }
+}
+
+fn is_bar_clear(tab: BrowserTab) -> Bool {
+  messages = tab.bounding_boxes(css(".toasts, .toast"))
+  tab.bounding_boxes(css(".bar button"))
+    .all(button => not messages.any(box => box.overlaps(button)))
+}
+
+test "on a phone either way up, the whole top bar can be seen and tapped during the welcome" {
+  set_time_limit(2m)
+  (width, height) = each((390, 800), (667, 375))
+  tab = open_at(width, height)
+  tab.reload()
+  expect is_bar_clear(tab)
+  for button in ["Play", "Fast", "Pause", role(:button, "Rains"), "Trails now"] {
+    tab.tap(button)
+    expect tab.attribute(button, "aria-pressed") == "true"
+    expect is_in_window(tab, button, width, height)
+  }
+
+  for button in ["Yearbook", "About", "Start again"] {
+    tab.tap(button)
+    expect tab.count(css("dialog[open]")) == 1 and is_bar_clear(tab)
+    tab.press("escape")
+  }
+
+  expect tab.has_text(css(".toast"), "Welcome back")
+    and is_in_window(tab, css(".toast"), width, height)
+}
+
+test "in any window, three messages are in view and leave the top bar's buttons clear" {
+  set_time_limit(8m)
+  tab = open_at(1366, 768)
+  tab.click("Pause")
+  for width in [320, 390, 480, 568, 667, 760, 761, 932, 1024, 1200, 1400] {
+    for height in [320, 375, 600, 1024] {
+      if width < 568 and height < 600 { continue }
+      tab.resize(width, height)
+      for link in ["Moon Pond to Heron Pool", "Lava Pool to Reed Pond", "Frog Marsh to Reed Pond"] {
+        tab.press_in("Channel: {link}", "enter")
+        tab.press("ctrl+z")
+      }
+
+      wait(500ms)
+      expect (width, height, tab.count(css(".toast")), is_bar_clear(tab))
+        == (width, height, 3, true)
+      expect is_in_window(tab, css(".toasts"), width, height)
+    }
   }
 }

@@ -17,6 +17,10 @@ import ./viewport { Viewport, closest_zoom }
 const main_button = 0
 
 pub var frame = Viewport {}
+
+// How far down the window the map begins, which depends on how the bar above it has wrapped.
+pub var top = 0.0
+
 var pointers = gestures.Pointers.new()
 
 live outlook = Outlook {
@@ -32,6 +36,7 @@ pub view WetlandMap() {
       await next_draw()
       if page.rect(".map") is some(box) {
         (@frame.width, @frame.height) = (max(box.width, 1), max(box.height, 1))
+        @top = box.y
       }
 
       await Window.wait_for(["resize"])
