@@ -295,3 +295,22 @@ test "in any window, three messages are in view and leave the top bar's buttons 
     }
   }
 }
+
+test "on a touch screen, Undo fits in Build, and stands well clear of the tools" {
+  set_time_limit(4m)
+  tab = test_tabs.open_blank_tab()
+  tab.add_touch_screen()
+  tab.set_frame_rate(4)
+  tab.visit("/")
+  for (width, height) in [(320, 600), (390, 800), (568, 320), (667, 375), (768, 1024)] {
+    tab.resize(width, height)
+    tab.press_in("Channel: Moon Pond to Heron Pool", "enter")
+    tab.focus("Undo")
+    undo = tab.bounding_box("Undo")
+    expect is_in_window(tab, "Undo", width, height)
+      and not tab.overflows_horizontally(css(".panel"))
+    expect undo.y + undo.height + 6 < tab.bounding_box(css(".tools")).y
+    tab.tap("Undo")
+    expect tab.is_visible("81 loads of stone left")
+  }
+}

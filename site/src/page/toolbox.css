@@ -1,6 +1,5 @@
-/* Undo reaches into the space round the heading, so that it takes no height from the tools. */
-.build { gap: 10px; }
-.build button { align-self: center; margin-block: -4px; }
+header.build { align-items: center; gap: 8px; }
+.build button { padding-inline: 8px; }
 .build span { margin-inline-start: auto; text-align: end; }
 
 .tools { display: grid; grid-template-columns: repeat(4, 1fr); gap: 5px; }
