@@ -1,4 +1,6 @@
+import codec
 import random
+import sha256
 import ../rules/places { route_count }
 import ./audit { any_job }
 import ./forgery { Forgery, rewritten }
@@ -54,6 +56,17 @@ test "a reload in each year changes nothing in the yearbook or the ticks" {
 }
 
 fn starting_copy() -> List<u8> { Lesson { world: World.for_class() }.to_bytes() }
+
+// The digests are of copies that the page wrote before it had Undo.
+test "a copy from before Undo opens, and goes on as it did then" {
+  set_time_limit(2m)
+  expect codec.hex(sha256.sha256(starting_copy()))
+    == "a22212914b07a5f2fa4e728f8d7533c0d4fe0370af29db1b1afa7d0dd5844d4e"
+  var world = with_plan(brought_back(World.for_class()))
+  world.advance(170)
+  expect codec.hex(sha256.sha256(Lesson { world, group: "Swans", has_built: true }.to_bytes()))
+    == "b7eb8a795feade836490f9c152f99e9448310748c1375c35aafbb3079dcc4c46"
+}
 
 test "a copy that's altered to break a rule is refused, and one that's only rewritten isn't" {
   set_time_limit(2m)
