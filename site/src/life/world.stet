@@ -105,6 +105,8 @@ pub fn World.work(edit self, id: RouteId, job: Job) {
     other == id or identical(@works.channels[other], (old @works).channels[other])
   }
 
+  claim every other: RouteId { other == id or @has_same_works(old self, other) }
+
   claim if succeeds and job is :cut(bed) { @works.channels[id].bed == bed }
   claim if succeeds and job is :wall(top) { @works.channels[id].wall == top }
 
@@ -126,6 +128,19 @@ pub fn World.work(edit self, id: RouteId, job: Job) {
 pub fn World.undo(edit self, id: RouteId, before: World) {
   require @is_one_job_after(before, id)
 
+  // The route's bed, wall and weave are as they were, and so is the stone.
+  claim identical(@works.channels[id], before.works.channels[id])
+    and @stock.traps.get(id)?.weave == before.stock.traps.get(id)?.weave
+    and @works.stone_left == before.works.stone_left
+
+  // No other route's works change.
+  claim every other: RouteId { other == id or @has_same_works(old self, other) }
+
+  // Time never turns back. The clock, the yearbook with its spoiled seasons, the trails and the
+  // ticks all stay, and no eel comes back from the camp or the sea.
+  claim identical(self, World { ..old self, works: @works, stock: @stock, waterways: @waterways })
+  claim @stock.at_camp == old @stock.at_camp and @stock.gone_to_sea == old @stock.gone_to_sea
+
   @works = before.works
   if @steps == before.steps {
     // The order of the eels and the day's counts decide what each does next, so they go back too.
@@ -136,15 +151,36 @@ pub fn World.undo(edit self, id: RouteId, before: World) {
   }
 }
 
-// No other channel has changed since `before`, and no eel has left unless a step has been taken.
+pub fn World.has_same_works(self, other: World, id: RouteId) -> Bool {
+  claim result
+    == (@works.channels[id].bed == other.works.channels[id].bed
+      and @works.channels[id].wall == other.works.channels[id].wall
+      and @stock.traps.get(id)?.weave == other.stock.traps.get(id)?.weave)
+
+  @works.channels[id] == other.works.channels[id]
+    and @stock.traps.get(id)?.weave == other.stock.traps.get(id)?.weave
+}
+
+// No other route's works have changed since `before`, and no eel has left unless a step was taken.
 pub fn World.is_one_job_after(self, before: World, id: RouteId) -> Bool {
-  for other, channel in @works.channels {
-    if other != id and channel != before.works.channels[other] { return false }
+  claim result
+    == ((every other: RouteId { other == id or @has_same_works(before, other) })
+      and @steps >= before.steps
+      and (@steps > before.steps
+        or (@stock.at_camp == before.stock.at_camp
+          and @stock.gone_to_sea == before.stock.gone_to_sea)))
+
+  for other in 0..places.route_count {
+    if other != id and not @has_same_works(before, other) { return false }
   }
 
   (now, then) = (@stock, before.stock)
   @steps > before.steps
     or (@steps, now.at_camp, now.gone_to_sea) == (before.steps, then.at_camp, then.gone_to_sea)
+}
+
+pub spec fn World.is_same_but_for_ticks(self, other: World) -> Bool {
+  identical(self, World { ..other, challenges_met: @challenges_met })
 }
 
 pub fn World.day(self) -> Day { @days % year_days }
@@ -178,6 +214,10 @@ pub fn World.advance(edit self, seconds: F32) {
   spec start = if seconds > 0 { watched(timeless) } else { timeless }
   claim after_steps(start, @steps - start.steps) is some(end)
     and identical(end, World { ..self, seconds: 0 })
+
+  // Time changes no route's works, so a job can be undone however long ago it was done.
+  claim every id: RouteId { @has_same_works(old self, id) }
+  claim if @steps == old @steps { identical(@stock, old @stock) }
 
   // The clock is put aside, so that no step can depend on where the frames fall.
   now = replace(edit @seconds, 0) + seconds
@@ -249,6 +289,8 @@ fn World.step(edit self) {
       == ((old @challenges_met).has(challenge) or challenge.is_met(self))
   }
 
+  claim every id: RouteId { @has_same_works(old self, id) }
+
   // Nothing is left for the next frame to note.
   claim identical(watched(self), self)
 
@@ -256,10 +298,16 @@ fn World.step(edit self) {
   @watch_water()
   @steps += 1
   if @days < days_in(@steps) { @begin_day() }
+  prove every id: RouteId { @has_same_works(old self, id) }
   @watch_water()
 
   // The last eel takes the index of one that leaves, so the later ones are dealt with first.
-  for meeting in reverse @swim() { @settle(meeting) }
+  for meeting in reverse @swim() {
+    invariant every id: RouteId { @has_same_works(old self, id) }
+
+    @settle(meeting)
+  }
+
   @tick_off_challenges()
 }
 
@@ -344,6 +392,8 @@ fn World.settle(edit self, meeting: Meeting) {
   claim @this_year.spawners_by_lagoon
     == old @this_year.spawners_by_lagoon + Int(spawns and route == lagoon_mouth)
 
+  claim every id: RouteId { @has_same_works(old self, id) }
+
   match meeting.landmark {
     :sill => @traffic.count(@season(), meeting.passage.route, meeting.passage.toward)
     :trap => _ = @stock.meet_trap(meeting.index, meeting.passage.route)
@@ -374,7 +424,12 @@ fn World.begin_day(edit self) {
 }
 
 fn World.lift_traps(edit self) {
-  for id in @stock.traps.keys() { @this_year.add_catch(@stock.lift_trap(id)) }
+  spec traps = @stock.traps
+  for id in @stock.traps.keys() {
+    invariant every route: RouteId { @stock.traps.get(route)?.weave == traps.get(route)?.weave }
+
+    @this_year.add_catch(@stock.lift_trap(id))
+  }
 }
 
 fn World.welcome_young(edit self) {

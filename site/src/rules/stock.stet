@@ -228,14 +228,55 @@ pub fn Stock.remove_trap(edit self, route: RouteId) {
 // Puts a route's trap back as it once was, or removes it if there was none. Of the eels that it
 // held then, those that are still swimming go back in while there's room.
 pub fn Stock.put_trap_back(edit self, route: RouteId, earlier: read Trap?) {
+  claim @traps.get(route)?.weave == earlier?.weave and are_other_traps_alike(self, old self, route)
+  claim @entered == old @entered and @at_camp == old @at_camp and @gone_to_sea == old @gone_to_sea
+
+  // It frees no eel that its gaps can hold, and leaves none of its old catch out that it could
+  // hold.
+  claim if earlier is some(basket) {
+    (old self).held_at(route)
+      .filter(eel => eel.thickness() >= basket.weave)
+      .is_prefix_of(@held_at(route))
+  }
+
+  claim if earlier is some(basket) and @held_at(route).size < capacity {
+    every freed in basket.held { holdable(@swimming, freed.tag, basket.weave) == 0 }
+  }
+
   trap = earlier else return @remove_trap(route)
   @set_trap(route, trap.weave)
-  for eel in trap.held { @catch_again(route, eel) }
+  spec kept = @held_at(route)
+  for done, freed in trap.held {
+    invariant kept.is_prefix_of(@held_at(route)) and @traps.get(route)?.weave == trap.weave
+    invariant @held_at(route).size == capacity
+      or every index in 0..done { holdable(@swimming, trap.held[index].tag, trap.weave) == 0 }
+
+    @catch_again(route, freed)
+  }
+}
+
+spec fn holdable(eels: [Eel], tag: Int, weave: Weave) -> Int {
+  eels.count(eel => eel.tag == tag and eel.thickness() >= weave)
 }
 
 // The eel may have grown and swum far since. It keeps its length, and goes back to where it lay.
 fn Stock.catch_again(edit self, route: RouteId, earlier: Eel) {
+  claim @traps.get(route)?.weave == (old @traps).get(route)?.weave
+    and are_other_traps_alike(self, old self, route)
+  claim (old self).held_at(route).is_prefix_of(@held_at(route))
+  claim if @traps.get(route) is some(basket) {
+    every tag: Int {
+      holdable(@swimming, tag, basket.weave) <= holdable(old @swimming, tag, basket.weave)
+    }
+  }
+
+  claim if @traps.get(route) is some(basket) and basket.held.size < capacity {
+    holdable(@swimming, earlier.tag, basket.weave) == 0
+  }
+
+  prove tagged(@swimming, earlier.tag) <= 1
   index = @swimming.find_where(eel => eel.tag == earlier.tag) else return
+  prove tagged(@swimming.swap_removed(index), earlier.tag) == 0
   returned = Eel { ..@swimming[index], course: earlier.course, at: earlier.at }
   if edit @traps.get(route) is some(trap) and trap.catch_eel(returned) {
     _ = @swimming.swap_remove(index)
