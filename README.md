@@ -36,6 +36,8 @@ These are proved, in site/src/rules and site/src/life. Each says where its proof
 - **A pond is marked as cut off only if every exit lies above the coming low water.** If nobody builds meanwhile, a marked pond has no way out on the last day before the rain, and an unmarked one has a way out on every day after the Rains. The scene asks for rings round just this year's marked ponds. Drawing the rings, and the words on the labels, are only tested.
 - Stone is never made, lost or overspent, and a load does ten centimetres of digging or wall. A bed or a wall ends up at the height that was chosen, and work on one route changes no other channel.
 - **A job that the heights and the stone allow is never refused,** whatever the date. A channel is refused exactly when it's above its creek's bed or stone is short, a wall when there's no channel, it's no higher than the bed or stone is short, and a trap when there's no channel. Removing is never refused. A job that isn't refused is done, and one that is changes nothing. That a click asks for the right job, that the page passes it on, and which reason it gives, are only tested.
+- **Undo changes no other route's bed, wall or weave, and never turns back time.** The last job's route gets back its bed, its wall and its weave, and the stone is as it was. The clock, the yearbook, a spoiled season and the ticks stay, and no eel returns from the camp or the sea. A job becomes the last one exactly when it changes a bed, a wall or a trap, and neither time nor another job stops the last one from being undone. That the page forgets it with the wetland, and that other traps keep their eels once time has moved, are only tested.
+- **A job that's undone at once leaves the wetland just as it was,** down to each eel and the luck that's to come, but for a tick that it earned. That this also holds after paused frames, or a job that changed nothing, and that a tick changes no numbers, are only tested. A trap that's put back later frees no eel that its gaps can hold, and while it has room, leaves none of its old catch swimming that they can. That Undo gives it the right catch to put back is only tested.
 - **Pace and frame rate never change what happens to the eels.** Time passes in steps that can't see the clock, and how many have been taken depends only on the time that has passed in all. Two frames leave the wetland just as one would that had all of their steps. That a year takes two minutes, and that the eels glide between steps, are only tested.
 - **No file, and nothing kept in the browser, can bring in a wetland that breaks the rules above** about the eels, the traps, the stone and the yearbook's totals. The rest of what's asked of a saved wetland is in life/soundness.stet, such as that each eel is in its pond or on a route, and that the date agrees with the clock. That's checked each time that one is read, and the checks themselves are only tested.
 - A tab writes only under its own key, and removes only older tabs'. A copy replaces the wetland only after a question has been accepted. That a newer tab gets the higher number, and that a visit reads the highest, are only tested.
@@ -59,6 +61,8 @@ These are only tested:
 - That each challenge can be met with the stone that there is.
 - That no challenge is met by just watching. The tests watch for 30 years. Outside them, the wetland has been left for 140. It met no challenge, and its best catch was 462 kg.
 - **That a wetland that's brought back is the one that was saved, and goes on exactly as it would have.** It's proved that the works and the stock of eels lose nothing in the form that they're saved in, but not that the whole reads back. life/lesson.tests saves and brings back a wetland after every frame of five years, three times, while a student builds at random, and compares each eel with one that was never saved. It also tries 40 ways of altering a copy, and damaged bytes.
+- That a wetland can still be saved and opened after an undo, however late. life/undo.tests undoes jobs at random for twelve years, and works out each trap's catch again. A copy from before Undo is checked byte for byte.
+- That the button and the keys undo when they should, and that no message covers a button of the top bar, in windows from 320 by 600 and 568 by 320 up.
 - That the page keeps the wetland when it should, and warns when it can't. page/keeping.tests has three tabs play at once.
 - That one copy and one plan give the same four years in Chromium, at each pace and with pauses and reloads, as they do outside a browser. No other browser has been tried.
 - That Tab reaches both commands for copies, in windows from 320 by 600 and 568 by 320 up.
@@ -73,4 +77,4 @@ Measured by hand in Chromium, a wetland that had run for 100 years opened in abo
 ## The code
 In site/src, rules/ has most of what's proved, life/ moves the eels through the years, draw/ has the shaders, and page/ has the controls. Start with life/world.stet and draw/scene.stet. life/lesson.stet has what's saved, and saved/ records its layout, so run `stet accept` after changing that.
 
-The page uses Stet's look, icons, dialog, toasts, data_table and uploads' file button. It uses zoomable's rules and buttons, with gestures, but not its frame, because the map has to be redrawn sharp at each zoom and fill a window of any shape. It leaves out tooltips, since ponds and routes are places on a canvas and get a caption instead, and shortcuts, since Tab reaches every control. It leaves out storage's slots, which make every tab the same, where here the newest tab alone may save.
+The page uses Stet's look, icons, dialog, toasts, shortcuts, data_table and uploads' file button. It uses zoomable's rules and buttons, with gestures, but not its frame, because the map has to be redrawn sharp at each zoom and fill a window of any shape. It leaves out tooltips, since ponds and routes are places on a canvas and get a caption instead, and extra/undo, which would bring back the whole wetland and so turn back time. It leaves out storage's slots, which make every tab the same, where here the newest tab alone may save.
