@@ -36,7 +36,7 @@ These are proved, in site/src/rules and site/src/life. Each says where its proof
 - **A pond is marked as cut off only if every exit lies above the coming low water.** If nobody builds meanwhile, a marked pond has no way out on the last day before the rain, and an unmarked one has a way out on every day after the Rains. The scene asks for rings round just this year's marked ponds. Drawing the rings, and the words on the labels, are only tested.
 - Stone is never made, lost or overspent, and a load does ten centimetres of digging or wall. A bed or a wall ends up at the height that was chosen, and work on one route changes no other channel.
 - **A job that the heights and the stone allow is never refused,** whatever the date. A channel is refused exactly when it's above its creek's bed or stone is short, a wall when there's no channel, it's no higher than the bed or stone is short, and a trap when there's no channel. Removing is never refused. A job that isn't refused is done, and one that is changes nothing. That a click asks for the right job, that the page passes it on, and which reason it gives, are only tested.
-- **Undo changes no other route's bed, wall or weave, and never turns back time.** The last job's route gets back its bed, its wall and its weave, and the stone is as it was. The clock, the yearbook, a spoiled season and the ticks stay, and no eel returns from the camp or the sea. A job becomes the last one exactly when it changes a bed, a wall or a trap, and neither time nor another job stops the last one from being undone. That the page forgets it with the wetland, and that other traps keep their eels once time has moved, are only tested.
+- **Undo changes no other route's bed, wall or weave, and never turns back time.** The last job's route gets back its bed, its wall and its weave, and the stone is as it was. The clock, the yearbook, a spoiled season and the ticks stay, and no eel returns from the camp or the sea. A job becomes the last one exactly when it changes a bed, a wall or a trap, and it can be undone however much time passes. That the page forgets it with the wetland, and that other traps keep their eels once time has moved, are only tested.
 - **A job that's undone at once leaves the wetland just as it was,** down to each eel and the luck that's to come, but for a tick that it earned. That this also holds after paused frames, or a job that changed nothing, and that a tick changes no numbers, are only tested. A trap that's put back later frees no eel that its gaps can hold, and while it has room, leaves none of its old catch swimming that they can. That Undo gives it the right catch to put back is only tested.
 - **Pace and frame rate never change what happens to the eels.** Time passes in steps that can't see the clock, and how many have been taken depends only on the time that has passed in all. Two frames leave the wetland just as one would that had all of their steps. That a year takes two minutes, and that the eels glide between steps, are only tested.
 - **No file, and nothing kept in the browser, can bring in a wetland that breaks the rules above** about the eels, the traps, the stone and the yearbook's totals. The rest of what's asked of a saved wetland is in life/soundness.stet, such as that each eel is in its pond or on a route, and that the date agrees with the clock. That's checked each time that one is read, and the checks themselves are only tested.
