@@ -30,19 +30,19 @@ On an upright phone or tablet, the map takes the whole width, with the panel bel
 - **A copy isn't proof against cheating.** Someone who edits the file can change the name, the ticks or the catch, so long as the wetland still keeps its rules.
 
 ## The rules that it keeps
-These are proved, in site/src/rules and site/src/life. Each says where its proof stops.
-- **Every eel that enters is swimming, caught or gone to sea.** An eel is caught if it's in a trap or has been carried to the camp. The three counts always add up to the number that entered, and they're the same eels: each has a tag, which is always in just one place. Moving or feeding an eel never shrinks it or turns it into another.
+These are proved, mostly in site/src/rules and site/src/life, and each says where its proof stops. They share one gap: it's only tested that a click or a key leads to the right rule, and that the page shows the answer rightly, in words and in the picture.
+- **Every eel that enters is swimming, caught or gone to sea.** An eel is caught if it's in a trap or has been carried to the camp. The three counts always add up to the number that entered, and each eel is always in just one place. Swimming or feeding never shrinks an eel or turns it into another.
 - **A trap never holds an eel smaller than its weave,** even after the weave is changed. An eel that meets a trap, in a creek or a cut channel, is held exactly when it's at least as thick as the gaps and there's room. Gaps of 25 mm or more hold no young eel, and no trap stands on dry land. That an eel meets the traps on its way is only tested.
-- **A pond is marked as cut off only if every exit lies above the coming low water.** If nobody builds meanwhile, a marked pond has no way out on the last day before the rain, and an unmarked one has a way out on every day after the Rains. The scene asks for rings round just this year's marked ponds. Drawing the rings, and the words on the labels, are only tested.
-- Stone is never made, lost or overspent, and a load does ten centimetres of digging or wall. A bed or a wall ends up at the height that was chosen, and work on one route changes no other channel.
-- **A job that the heights and the stone allow is never refused,** whatever the date. A channel is refused exactly when it's above its creek's bed or stone is short, a wall when there's no channel, it's no higher than the bed or stone is short, and a trap when there's no channel. Removing is never refused. A job that isn't refused is done, and one that is changes nothing. That a click asks for the right job, that the page passes it on, and which reason it gives, are only tested.
-- **Undo changes no other route's bed, wall or weave, and never turns back time.** The last job's route gets back its bed, its wall and its weave, and the stone is as it was. The clock, the yearbook, a spoiled season and the ticks stay, and no eel returns from the camp or the sea. A job becomes the last one exactly when it changes a bed, a wall or a trap, and it can be undone however much time passes. That the page forgets it with the wetland, and that other traps keep their eels once time has moved, are only tested.
-- **A job that's undone at once leaves the wetland just as it was,** down to each eel and the luck that's to come, but for a tick that it earned. That this also holds after paused frames, or a job that changed nothing, and that a tick changes no numbers, are only tested. A trap that's put back later frees no eel that its gaps can hold, and while it has room, leaves none of its old catch swimming that they can. That Undo gives it the right catch to put back is only tested.
-- **Pace and frame rate never change what happens to the eels.** Time passes in steps that can't see the clock, and how many have been taken depends only on the time that has passed in all. Two frames leave the wetland just as one would that had all of their steps. That a year takes two minutes, and that the eels glide between steps, are only tested.
-- **No file, and nothing kept in the browser, can bring in a wetland that breaks the rules above** about the eels, the traps, the stone and the yearbook's totals. The rest of what's asked of a saved wetland is in life/soundness.stet, such as that each eel is in its pond or on a route, and that the date agrees with the clock. That's checked each time that one is read, and the checks themselves are only tested.
-- A tab writes only under its own key, and removes only older tabs'. A copy replaces the wetland only after a question has been accepted. That a newer tab gets the higher number, and that a visit reads the highest, are only tested.
-- An eel that reaches the sea counts as a spawner exactly when it's silver. The yearbook has a page for each finished year, and its eels taken add up to those at the camp. Which year an eel is entered under, its weight, and the young that arrive are only tested.
-- Each challenge is met exactly when the world's own numbers say so, as below. Each step of time notes a pond that's cut off in the Dry, as does any frame that isn't paused. A job by itself notes nothing, and each year starts afresh. Each step ticks just the challenges that are met, and unticks none. Keeping the count of Moon Pond up to date, and showing the ticks, are only tested.
+- **A pond is marked as cut off only if every exit lies above the coming low water.** If nobody builds meanwhile, a marked pond has no way out on the last day before the rain, and an unmarked one has a way out on every day after the Rains. The map asks for rings round just this year's marked ponds.
+- **Stone is never made, lost or overspent,** and a load does ten centimetres of digging or wall. A bed or a wall ends up at the height that was chosen, and work on one route changes no other channel.
+- **A job that the heights and the stone allow is never refused,** whatever the date. A channel is refused only if it's above its creek's bed, or stone is short. A wall is refused only if there's no channel, it's no higher than the bed, or stone is short. A trap is refused only if there's no channel, and removing never is. A job that isn't refused is done, and one that is changes nothing. Which reason is given is only tested.
+- **A job that's undone at once leaves the wetland just as it was,** down to each eel and the luck that's to come. Only a tick that it earned stays. The job to undo is the last that changed a bed, a wall or a trap. It's only tested that the same holds after waiting in a pause, and that a tick changes no numbers.
+- **Undo changes no other route's works, and never turns back time.** Once time has moved, this is only partly proved. Putting a route back is proved to restore its bed, its wall, its weave and the stone. It leaves alone the other routes' works, the clock, the yearbook, a spoiled season and the ticks, and brings no eel back from the camp or the sea. It's only tested that a late Undo does just that and nothing else, and that each trap ends up with the right eels.
+- **Pace and frame rate never change what happens to the eels.** Time passes in equal steps, and the same number of steps gives the same wetland, however they're shared among the frames. That a year takes two minutes, and that the eels glide between steps, are only tested.
+- **No file, and nothing kept in the browser, can bring in a wetland that breaks the rules here** about the eels, the traps, the stone and the yearbook's totals. A saved wetland also has to pass the checks in life/soundness.stet, such as that each eel is in its pond or on a route, and that the date agrees with the clock. That those checks are right is only tested.
+- **An older tab never overwrites or removes a newer tab's wetland,** and a copy replaces the wetland only after a question has been accepted. Telling which tab is newer, and opening the newest one's wetland on a visit, are only tested.
+- **The yearbook has a page for each finished year, and its eels taken add up to those at the camp.** An eel that reaches the sea counts under "Silver to sea" exactly when it's silver. The kilograms, the young taken, the young that arrive, and which year an eel is entered under are only tested.
+- **Each challenge is met exactly when the wetland's own numbers say so,** as below. As time passes, just the challenges that are met get ticked, and none is unticked. A pond that's cut off while time passes in the Dry spoils that Dry, and each year starts afresh. Counting the kilograms, the young taken and the eels in Moon Pond is only tested.
 
 | Challenge | Is met when |
 |-|-|
