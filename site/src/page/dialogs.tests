@@ -1,7 +1,7 @@
 // What a click does just after a dialog has closed.
 import test_tabs { BrowserTab, css, wait }
 import ../life/shapes { curves }
-import ../looking { click_on }
+import ../looking { click_on, pixel_of, tap_on }
 import ../rules/places { route_between }
 import ./copies { choose, starting_copy }
 import ./keeping { has_loads, open_paused, use }
@@ -58,4 +58,111 @@ test "a double click on Replace, Clear the wetland or Close builds nothing, and 
   wait(1s)
   click_on(tab, duck_site)
   expect has_loads(tab, 65) and tab.has_text(css(".hint"), "Heron Pool to Duck Hole. Bed at 40 cm")
+}
+
+// Each of the page's dialogs and the browser's file chooser, with each way to close it.
+const closings: List<(Str, Str)> = [
+  ("Yearbook", "Close"), ("Yearbook", "escape"), ("Yearbook", "outside"),
+  ("About", "Close"), ("About", "escape"), ("About", "outside"),
+  ("Start again", "Clear the wetland"), ("Start again", "Cancel"), ("Start again", "escape"),
+  ("Save a copy", "Save"), ("Save a copy", "Cancel"), ("Save a copy", "enter"),
+  ("Save a copy", "escape"), ("Save a copy", "outside"),
+  ("Open a copy", "Replace"), ("Open a copy", "Cancel"), ("Open a copy", "escape"),
+  ("file chooser", "wrong file"), ("file chooser", "no file"),
+]
+
+fn open_and_close(tab: BrowserTab, opener: Str, closer: Str) {
+  match opener {
+    "file chooser" => {}
+    "Open a copy" => choose(tab, starting_copy())
+    else => tab.click(opener)
+  }
+
+  // The half second counts from the closing, and not from the opening.
+  wait(1s)
+  match closer {
+    "escape" | "enter" => tab.press(closer)
+    "wrong file" => choose(tab, "not a copy")
+    "no file" => tab.fire_event(css(".row:has(input[type=file])"), "cancel")
+    "outside" => {
+      tab.point_at(css("dialog[open]"), -10, 10)
+      tab.pointer_down()
+      tab.pointer_up()
+    }
+    else => tab.click(closer)
+  }
+
+  expect tab.count(css("dialog[open]")) == 0
+}
+
+// Each way for a pointer to change a route, and the stone that it leaves of 65 loads.
+table Press    | loads: Int {
+  click_on_map | 49
+  taps_on_map  | 49
+  click_undo   | 81
+  tap_undo     | 81
+}
+
+fn Press.make(self, tab: BrowserTab) {
+  match self {
+    :click_on_map => {
+      (x, y) = pixel_of(tab, duck_site)
+      tab.point_at(css("canvas"), x, y)
+      tab.pointer_down()
+      tab.pointer_up()
+    }
+    :taps_on_map => for _ in 0..2 { tap_on(tab, duck_site) }
+    :click_undo => tab.click("Undo")
+    :tap_undo => tab.tap("Undo")
+  }
+}
+
+const cut_moon_link = "Channel: Moon Pond to Heron Pool"
+
+test "for just half a second after any dialog closes, in any way, only the keyboard changes a route" {
+  set_time_limit(8m)
+  tab = open_on_laptop()
+  for index, (opener, closer) in closings {
+    open_and_close(tab, opener, closer)
+    Press.click_on_map.make(tab)
+    expect (opener, closer, has_loads(tab, 81)) == (opener, closer, true)
+
+    tab.press_in(cut_moon_link, "enter")
+    tab.press_in("Undo", ["enter", "space", "ctrl+z"][index % 3])
+    expect has_loads(tab, 81)
+    tab.press_in(cut_moon_link, "enter")
+
+    wait(490ms)
+    for press in Press.all {
+      press.make(tab)
+      expect (opener, closer, press, has_loads(tab, 65)) == (opener, closer, press, true)
+    }
+
+    wait(20ms)
+    press = Press.all[index % Press.all.size]
+    press.make(tab)
+    expect (opener, closer, press, has_loads(tab, press.loads)) == (opener, closer, press, true)
+
+    tab.click("Remove")
+    for route in ["Moon Pond to Heron Pool", "Heron Pool to Duck Hole"] {
+      tab.press_in("Remove: {route}", "enter")
+    }
+
+    tab.click("Channel")
+  }
+}
+
+test "a press that begins just after a dialog closes changes nothing, however long it's held" {
+  set_time_limit(2m)
+  tab = open_on_laptop()
+  tab.press_in(cut_moon_link, "enter")
+  (x, y) = pixel_of(tab, duck_site)
+  for is_on_map in [true, false] {
+    open_and_close(tab, "About", "Close")
+    if is_on_map { tab.point_at(css("canvas"), x, y) } else { tab.hover("Undo") }
+    tab.pointer_down()
+    wait(1s)
+    tab.pointer_up()
+    expect has_loads(tab, 65)
+  }
 }
