@@ -6,6 +6,7 @@ import ./page/almanac { Almanac }
 import ./page/bar { Bar }
 import ./page/census { Census }
 import ./page/copies { Copies }
+import ./page/dialogs
 import ./page/game
 import ./page/goals { Goals }
 import ./page/keeping { NotKept }
@@ -20,7 +21,11 @@ claim before game.bring_back(_) { dialog.confirm returned true }
 claim never uses Storage.set except [keeping.store]
 
 view Page() {
-  <main class="page dark" on.keydown={tools.hear_key(event)}>
+  <main
+    class="page dark"
+    on.keydown={tools.hear_key(event)}
+    on.pointerdown={dialogs.hear_press(event)}
+  >
     <Bar/>
     <WetlandMap/>
     <aside class="panel">

@@ -5,6 +5,7 @@ import uploads
 import widgets/dialog
 import widgets/toasts
 import ../life/lesson { GroupName, Lesson, file_name_for, longest_group_name, signature }
+import ./dialogs
 import ./game
 import ./tools
 
@@ -13,7 +14,8 @@ pub view Copies() {
 
   <section>
     <h2>"Copies"</h2>
-    <div class="row">
+    // The browser's file chooser is a dialog too, though it's no part of the page.
+    <div class="row" on.cancel={dialogs.hear_closing()}>
       <button class="small" on.click={@is_naming = true}>
         <Icon name={icons.download}/>
         "Save a copy"
@@ -21,7 +23,10 @@ pub view Copies() {
       <uploads.FileButton
         class="small"
         multiple={false}
-        on.files={for file in value { open_copy(file) }}
+        on.files={
+          dialogs.hear_closing()
+          for file in value { open_copy(file) }
+        }
       >
         <Icon name={icons.folder_open}/>
         "Open a copy"

@@ -18,7 +18,7 @@ pub view Toolbox() {
   <section>
     <header class="build">
       <h2>"Build"</h2>
-      <button class="small" disabled={not game.can_undo} on.click={tools.undo()}>
+      <button class="small" disabled={not game.can_undo} on.click={tools.click_undo(event)}>
         <Icon name={icons.undo_2}/>
         "Undo"
       </button>

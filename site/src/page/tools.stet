@@ -6,6 +6,7 @@ import ../rules/places { RouteId }
 import ../rules/trap { Weave }
 import ../rules/water { Height }
 import ./advice { Target }
+import ./dialogs
 import ./game
 
 pub table Tool | title: Str {
@@ -40,7 +41,7 @@ pub fn end_choice() {
 
 pub fn click(found: Target?) {
   (@target, @is_chosen) = (found, false)
-  if found is some(:route(id, along)) { use_on(id, along) }
+  if found is some(:route(id, along)) and not dialogs.was_press_stray() { use_on(id, along) }
 }
 
 // A finger can't hover, so its first tap only brings up the caption. The second does what that
@@ -50,6 +51,7 @@ pub fn tap(found: Target?) {
       and @target is some(:route(id, along))
       and found is some(:route(tapped, _))
       and tapped == id {
+    if dialogs.was_press_stray() { return }
     use_on(id, along)
     end_choice()
   } else {
@@ -75,7 +77,12 @@ pub fn use_on(id: RouteId, along: F32) {
   game.work(id, job) catch refusal { toasts.show(advice.explain(refusal)) }
 }
 
-pub fn undo() {
+// A key also clicks a button, but with a count of 0.
+pub fn click_undo(event: PointerEvent) {
+  if event.click_count == 0 or not dialogs.was_press_stray() { undo() }
+}
+
+fn undo() {
   game.undo_last_job()
   end_choice()
 }

@@ -40,6 +40,7 @@ test "Undo takes a channel back once, says so, and the mark and the caption foll
   use(tab, "Channel", moon_link)
   expect has_loads(tab, 65) and not is_moon_pond_marked(tab)
 
+  wait(1s)
   tab.click("Undo")
   expect has_loads(tab, 81) and is_moon_pond_marked(tab) and about(tab, moon_link) == "Dry land."
   expect toasts_in(tab) == ["Undid the last job on Moon Pond to Heron Pool."]
@@ -68,6 +69,7 @@ test "a trap that's removed or rewoven comes back with its eels, and three years
   set_time_limit(8m)
   tab = open_paused()
   (file, counts) = (save_copy(tab, ""), tab.texts(css("section:has(.fates)")))
+  wait(1s)
   tab.click("Trap")
   tab.type("Weave", "50")
   for tool in ["Remove", "Trap"] {
@@ -110,6 +112,7 @@ test "Undo passes over a refusal, a job that changed nothing and a saved copy, a
   tab.click("Save")
   expect has_loads(tab, 65) and tab.downloads().size == 1
 
+  wait(1s)
   tab.click("Undo")
   expect has_loads(tab, 81)
   tab.reload()

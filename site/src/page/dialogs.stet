@@ -1,0 +1,23 @@
+// The second half of a double click on a dialog's button lands on whatever the dialog had covered.
+// This tells such a stray press from one that's meant.
+import browser
+
+const stray_ms = 500.0
+
+// These are on the events' own clock, since a busy page hears of a press well after it was made.
+var closed_at: F64? = none
+var pressed_at = 0.0
+
+// This watches the page itself, so that no dialog and no way of closing one can be left out. It
+// also wakes as one opens, which does no harm, since nothing behind that can be pressed.
+task watch_dialogs {
+  loop {
+    await Window.wait_for_match("dialog[open]")
+    hear_closing()
+  }
+}
+
+pub fn hear_closing() { @closed_at = browser.window.performance.now() }
+pub fn hear_press(event: PointerEvent) { @pressed_at = event.time_stamp }
+
+pub fn was_press_stray() -> Bool { @closed_at is some(time) and @pressed_at < time + stray_ms }
