@@ -15,6 +15,18 @@ pub fn open_with_gpu() -> BrowserTab {
   tab
 }
 
+// The wetland is paused.
+pub fn open_on_touch_screen(width: Int, height: Int) -> BrowserTab {
+  tab = open_blank_tab()
+  tab.add_touch_screen()
+  tab.resize(width, height)
+  tab.set_frame_rate(4)
+  tab.visit("/")
+  tab.tap("Pause")
+  wait(500ms)
+  tab
+}
+
 // Runs the world on at six times its pace without drawing, which is slow in a test. Then it pauses,
 // and draws two frames.
 pub fn skip(tab: BrowserTab, time: Duration) {
