@@ -15,9 +15,9 @@ pub fn open_with_gpu() -> BrowserTab {
   tab
 }
 
-// The wetland is paused.
+// The wetland is paused, and each size is a device of its own, with nothing kept.
 pub fn open_on_touch_screen(width: Int, height: Int) -> BrowserTab {
-  tab = open_blank_tab()
+  tab = open_blank_tab(browser: "{width} by {height}")
   tab.add_touch_screen()
   tab.resize(width, height)
   tab.set_frame_rate(4)
