@@ -1,4 +1,5 @@
 // A caption over the sea, which says what's under the pointer and what a click or a tap would do.
+import page
 import ../rules/places { routes }
 import ./advice
 import ./game
@@ -9,6 +10,12 @@ table prompt_for(tool: Tool) -> Str {
   :wall    => "Click a channel to build a low wall across it."
   :trap    => "Click a channel to set a trap, or a trap to change its weave."
   :remove  => "Click a trap, a wall or a channel that was cut."
+}
+
+// The caption lets every press through to the map, which has to ask.
+pub fn is_under(event: PointerEvent) -> Bool {
+  box = page.rect(".hint") else return false
+  box.x <= event.client_x <= box.x + box.width and box.y <= event.client_y <= box.y + box.height
 }
 
 pub view Hint() {

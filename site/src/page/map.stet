@@ -22,6 +22,7 @@ pub var frame = Viewport {}
 pub var top = 0.0
 
 var pointers = gestures.Pointers.new()
+var was_caption_pressed = false
 
 live outlook = Outlook {
   camera: @frame.camera(),
@@ -46,7 +47,7 @@ pub view WetlandMap() {
   <div class="map">
     <Picture
       outlook={@outlook}
-      on.pointerdown={if event.button == main_button { @pointers.press(event) }}
+      on.pointerdown={if event.button == main_button { press(event) }}
       on.pointermove={move(event)}
       on.pointerup={lift(event)}
       on.pointercancel={@pointers.cancel(event)}
@@ -113,6 +114,11 @@ fn target_under(event: PointerEvent) -> Target? {
   advice.target_at(@frame.to_map(event.x, event.y))
 }
 
+fn press(event: PointerEvent) {
+  @pointers.press(event)
+  @was_caption_pressed = hint.is_under(event)
+}
+
 fn move(event: PointerEvent) {
   if @pointers.move(event) is some(motion) { follow(motion) }
   if not event.touch { tools.point_at(target_under(event)) }
@@ -122,7 +128,7 @@ fn lift(event: PointerEvent) {
   if not @pointers.lift(event) {
     if event.touch { tools.end_choice() }
   } else if event.touch {
-    tools.tap(target_under(event))
+    tools.tap(target_under(event), @was_caption_pressed)
   } else {
     tools.click(target_under(event))
   }

@@ -45,8 +45,8 @@ pub fn click(found: Target?) {
 }
 
 // A finger can't hover, so its first tap only brings up the caption. The second does what that
-// says, wherever on the route it lands.
-pub fn tap(found: Target?) {
+// says, wherever on the route it lands. Any other tap on the caption leaves the choice alone.
+pub fn tap(found: Target?, is_on_caption: Bool) {
   if @is_chosen
       and @target is some(:route(id, along))
       and found is some(:route(tapped, _))
@@ -54,7 +54,7 @@ pub fn tap(found: Target?) {
     if dialogs.was_press_stray() { return }
     use_on(id, along)
     end_choice()
-  } else {
+  } else if not (@is_chosen and is_on_caption) {
     (@target, @is_chosen) = (found, found is some(:route(_, _)))
   }
 }
