@@ -378,3 +378,23 @@ test "in each season, the page sets a trap, cuts a channel, walls it and removes
     tab.click("Pause")
   }
 }
+
+test "after a zoom by the wheel, the caption names the route that has come under the pointer" {
+  set_time_limit(2m)
+  tab = open_paused()
+  tab.resize(1366, 768)
+  wait(500ms)
+  for button in ["Zoom in", "Trap"] { tab.click(button) }
+  site = tab.bounding_box("Trap: Great Swamp to Tea-tree Lagoon")
+  map = tab.bounding_box(css("canvas"))
+  tab.point_at(css("canvas"), site.x + site.width / 2 - map.x, site.y + site.height / 2 - map.y)
+  expect caption(tab).starts_with("Great Swamp to Tea-tree Lagoon.")
+
+  while tab.is_enabled("Show all") { tab.scroll_by(css("canvas"), 0, 100) }
+  expect caption(tab).starts_with("Reed Pond to Tea-tree Lagoon.")
+  tab.pointer_down()
+  tab.pointer_up()
+  expect caption(tab).starts_with("Reed Pond to Tea-tree Lagoon. Bed at 70 cm, open now. Its 40 mm")
+  point_to(tab, starting_trap)
+  expect caption(tab).contains("Its 45 mm trap holds")
+}
