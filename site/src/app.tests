@@ -164,6 +164,20 @@ test "a route is highlighted from a finger's first tap until its second" {
   expect is_lit == [true, false]
 }
 
+test "the highlight goes to the route that a zoom by the wheel brings under the pointer" {
+  set_time_limit(8m)
+  tab = open_with_gpu()
+  for button in ["Pause", "Remove", "Zoom in"] { tab.click(button) }
+  ids = [route_between(:swamp, :lagoon), route_between(:reed, :lagoon)]
+  (site, map) = (tab.bounding_box(css("#route-{ids[0]}")), tab.bounding_box(css("canvas")))
+  tab.point_at(css("canvas"), site.x + site.width / 2 - map.x, site.y + site.height / 2 - map.y)
+  while tab.is_enabled("Show all") { tab.scroll_by(css("canvas"), 0, 1000) }
+  wait(500ms)
+  expect ids.map(
+    id => colors_around(tab, curves[id].point(0.35, 4), 0.5).any(color => color.r > 160)
+  ) == [false, true]
+}
+
 test "a wall and a trap can be put on one creek, and each is removed by a click on it" {
   set_time_limit(2m)
   tab = open_tab("/")

@@ -7,6 +7,7 @@ import ../life/shapes { basin_of, curves, sill_along, trap_along }
 import ../life/world { World }
 import ../looking { click_on, encloses, pixel_of, tap_on }
 import ../rules/places { route_between }
+import ./keeping
 
 with test_tabs
 
@@ -397,4 +398,71 @@ test "after a zoom by the wheel, the caption names the route that has come under
   expect caption(tab).starts_with("Reed Pond to Tea-tree Lagoon. Bed at 70 cm, open now. Its 40 mm")
   point_to(tab, starting_trap)
   expect caption(tab).contains("Its 45 mm trap holds")
+}
+
+// Each way for the map to move while the mouse stays still. A resize only comes last, since the
+// page then goes by where the wheel is turned, which in a test is always the canvas's middle.
+type Shift = wheel_in | wheel_out | zoom_key | finger_drag | tab_key | resize
+
+fn Shift.make(self, tab: BrowserTab, edit rng: random.Rng) {
+  map = css("canvas")
+  match self {
+    :wheel_in => tab.scroll_by(map, 0, -300)
+    :wheel_out => tab.scroll_by(map, 0, 500)
+    :zoom_key =>
+      tab.press_in(if tab.is_enabled("Show all") { "Show all" } else { "Zoom in" }, "enter")
+    :finger_drag => {
+      tab.finger_down(map, 400, 300)
+      tab.finger_move(map, F64(rng.between(200, 350)), F64(rng.between(150, 450)))
+      tab.finger_up()
+    }
+    :tab_key => tab.focus(css("#route-{rng.below(curves.size)}"))
+    :resize => {
+      tab.resize(rng.between(1100, 1400), rng.between(700, 900))
+      wait(500ms)
+    }
+  }
+}
+
+// `model` is changed as the caption promises, and the browser has to keep just the same works.
+test "however the map moves under a still mouse, a click does what the caption says" {
+  set_time_limit(8m)
+  tab = open_paused()
+  var model = World.for_class(), rng = random.new(each(0..2)), jobs_on_other_routes = 0
+  for _ in 0..50 {
+    tab.press_in(if model.works.stone_left < 40 { "Remove" } else { "Channel" }, "enter")
+    if tab.is_enabled("Zoom in") { tab.press_in("Zoom in", "enter") }
+    (x, y) = (F64(rng.between(50, 700)), F64(rng.between(120, 550)))
+    tab.point_at(css("canvas"), x, y)
+    first = tab.texts(css(".hint b"))
+    shifts = [Shift.all[rng.below(Shift.all.size - 1)], Shift.all[rng.below(Shift.all.size)]]
+    for shift in shifts { shift.make(tab, edit rng) }
+
+    // Tab takes the caption from the mouse, and a resize may leave it with nothing to say.
+    (said, named) = (caption(tab), tab.texts(css(".hint b")))
+    if shifts[1] == :tab_key or (shifts[1] == :resize and named.is_empty()) { continue }
+
+    job = job_offered(said, "Click to ")
+    id = routes.find_where(route => named == ["{route.title()}."])
+    if job is some(offered) and id is some(route) {
+      model.work(route, offered)
+      jobs_on_other_routes += Int(named != first)
+    }
+
+    tab.pointer_down()
+    tab.pointer_up()
+    expect (shifts, tab.texts(css(".hint b"))) == (shifts, named)
+    expect keeping.kept_lesson(tab).world.works == model.works
+    if tab.count(css(".toast")) > 0 { tab.press_in("Dismiss", "enter") }
+  }
+
+  expect jobs_on_other_routes >= 3
+}
+
+test "the wheel brings the caption to the pointer, though the page hasn't seen that move" {
+  set_time_limit(2m)
+  tab = open_paused()
+  tap_on(tab, starting_trap)
+  tab.scroll_by(css("canvas"), 0, -100)
+  expect caption(tab).starts_with("Great Swamp. It has")
 }
