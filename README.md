@@ -13,7 +13,7 @@ It's inspired by the ancient eel farming of the Gunditjmara people, at Budj Bim 
 - **Undo.** The button in Build, or Ctrl+Z or Cmd+Z while no dialog is open, puts the last job's route back as it was just before, with the stone. It works once, at any pace and however long ago the job was done, and there's no redo. A job that was refused or changed nothing doesn't count. A reload, Start again or accepting a copy leaves nothing to undo. The date, the pace, the yearbook and the ticks stay, and so does a spoiled Dry or Rains. A job that's undone before time moves changes no year's numbers.
 - **On a touch screen,** a finger's first tap only chooses a route, and the caption says what the tool would do there. A second tap anywhere on that route does just that. The choice outlasts a change of tool or setting, and a tap on the caption, which does nothing unless the chosen route is under the finger. It ends with a tap elsewhere on the map, a drag, a zoom, an undo or a new start, or when a mouse or Tab comes to a pond or a route. A mouse, a pen and the keyboard act at once.
 - **Just after a dialog closes,** for half a second, a click or a tap changes no route, on the map or by Undo, whatever the caption offers. So a double click on a dialog's button builds nothing behind it. A press counts from when it began, and the browser's file chooser counts as a dialog. A tap can still choose a route, and the keyboard acts at once.
-- **Read the map.** An orange ring marks a pond that will be cut off before the next rain. Silver trails show this season's routes, and the top bar recalls the other seasons'. Point at a pond or a route for its numbers, or reach it with Tab. Zoom in to see the eels in a trap, and then drag the map, or let it follow Tab.
+- **Read the map.** An orange ring marks a pond that will be cut off before the next rain. Silver trails show this season's routes, and the top bar recalls the other seasons'. Point at a pond or a route for its numbers, or reach it with Tab. Zoom in to see the eels in a trap, and then drag the map, or let it follow Tab. When a zoom or a drag moves the map under a still mouse, the caption and the highlight go to whatever is under it now. When the window is resized, they let go until the mouse or its wheel moves.
 - **Play on.** A year takes two minutes, or twenty seconds on Fast. Some are wet and one in seven is a drought. If too few silver eels reach the sea, fewer young come back. There are six challenges, and a yearbook to compare years by. A challenge's catch is judged when the year ends, by the yearbook's numbers.
 - **Come back.** The browser keeps the wetland and the group's name, but not the tool or the zoom. It's kept as the page opens, after each job or undo, on pausing, when a challenge is met, and about every four seconds while time passes. A return visit is paused, and says which year and season it is. Start again replaces what's kept, and clears the name. If what's kept can't be read, the page says so and begins afresh.
 - **Hand it in, or hand it out.** "Save a copy", at the foot of the panel, asks for the group's name, of up to 30 characters, and downloads a file such as Blue-Herons-year-3.eels. The Yearbook shows the name as it was typed. "Open a copy" checks a file, and asks before it replaces the wetland. It refuses one that isn't a copy, is cut short or breaks a rule of the wetland.
@@ -70,6 +70,7 @@ These are only tested:
 - That the map fills upright windows from 761 to 1,200 pixels wide, and that every pond's label fits in windows from 320 to 1,400 pixels wide and at least 600 high, and in sideways ones from 568 by 320 to 932 by 560.
 - That wherever the labels have only names, the line about orange is in view and covers no pond or label.
 - That a finger never changes a route until the caption has said what the tap will do. page/map.tests mixes taps, clicks, gestures and tools at random, beside a model that only the caption's words can change.
+- That while the caption follows the mouse, a click does what it says, however the map has moved.
 - That a tap on the caption leaves a finger's choice alone, on three sizes of phone.
 - That no click or tap changes a route for half a second after a dialog closes. page/dialogs.tests tries each dialog, closed in each way.
 - That only a click or a second tap builds, and that Tab reaches all that a pointer does and keeps it in view.

@@ -24,6 +24,9 @@ pub var top = 0.0
 var pointers = gestures.Pointers.new()
 var was_caption_pressed = false
 
+// Where the mouse is on the canvas, so that the caption can follow when the map moves under it.
+var mouse: (F64, F64)? = none
+
 live outlook = Outlook {
   camera: @frame.camera(),
   trail_season: game.trail_season,
@@ -41,6 +44,9 @@ pub view WetlandMap() {
       }
 
       await Window.wait_for(["resize"])
+
+      // The window may have moved as well, so there's no telling what's under the mouse.
+      if @mouse is not none { lose_mouse() }
     }
   }
 
@@ -51,8 +57,8 @@ pub view WetlandMap() {
       on.pointermove={move(event)}
       on.pointerup={lift(event)}
       on.pointercancel={@pointers.cancel(event)}
-      on.pointerleave={if not event.touch { tools.point_at(none) }}
-      on.wheel.prevent={follow(gestures.wheel(event, always_zooms: true))}
+      on.pointerleave={if not event.touch { lose_mouse() }}
+      on.wheel.prevent={turn_wheel(event)}
     />
     <Labels viewport={@frame}/>
     <Sites/>
@@ -121,15 +127,33 @@ fn press(event: PointerEvent) {
 
 fn move(event: PointerEvent) {
   if @pointers.move(event) is some(motion) { follow(motion) }
-  if not event.touch { tools.point_at(target_under(event)) }
+  if not event.touch { point_with_mouse(event.x, event.y) }
+}
+
+fn point_with_mouse(x: F64, y: F64) {
+  @mouse = (x, y)
+  tools.point_at(advice.target_at(@frame.to_map(x, y)))
+}
+
+fn lose_mouse() {
+  @mouse = none
+  tools.point_at(none)
+}
+
+// A wheel's own position is rounded to whole pixels, and a click's isn't.
+fn turn_wheel(event: PointerEvent) {
+  if @mouse is none { @mouse = (event.x, event.y) }
+  follow(gestures.wheel(event, always_zooms: true))
 }
 
 fn lift(event: PointerEvent) {
   if not @pointers.lift(event) {
     if event.touch { tools.end_choice() }
   } else if event.touch {
+    @mouse = none
     tools.tap(target_under(event), @was_caption_pressed)
   } else {
+    @mouse = (event.x, event.y)
     tools.click(target_under(event))
   }
 }
@@ -137,6 +161,7 @@ fn lift(event: PointerEvent) {
 fn follow(motion: Motion) {
   @frame.follow(motion)
   tools.end_choice()
+  if @mouse is some((x, y)) { point_with_mouse(x, y) }
 }
 
 fn zoom_by(scale: F64) {
