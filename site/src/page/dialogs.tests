@@ -1,9 +1,10 @@
-// What a click does just after a dialog has closed.
+// What holds for every dialog, as it opens and just after it has closed.
 import test_tabs { BrowserTab, css, wait }
+import ../life/forgery { aged }
 import ../life/shapes { curves }
-import ../looking { click_on, pixel_of, tap_on }
+import ../looking { click_on, encloses, open_on_touch_screen, pixel_of, tap_on }
 import ../rules/places { route_between }
-import ./copies { choose, starting_copy }
+import ./copies { choose, open_and_accept, save_copy, starting_copy }
 import ./keeping { has_loads, open_paused, use }
 
 with test_tabs
@@ -165,4 +166,33 @@ test "a press that begins just after a dialog closes changes nothing, however lo
     tab.pointer_up()
     expect has_loads(tab, 65)
   }
+}
+
+test "in any window, every dialog opens with all of its heading in view" {
+  set_time_limit(8m)
+  sizes = [(320, 600), (360, 640), (568, 320), (667, 375), (932, 430), (768, 1024), (1366, 768)]
+  var hidden = List<(Text, Int, Int)>()
+  for (width, height) in sizes {
+    tab = open_on_touch_screen(width, height)
+
+    // A long name and many years make the Yearbook as tall as it gets.
+    open_and_accept(tab, aged(starting_copy(), 28))
+    _ = save_copy(tab, "W".repeat(30))
+    for opener in ["Yearbook", "About", "Start again", "Save a copy", "Open a copy"] {
+      if opener == "Open a copy" { choose(tab, starting_copy()) } else { tab.tap(opener) }
+      wait(500ms)
+      heading = tab.bounding_box(css("dialog[open] h2"))
+      if not [css("dialog[open]"), css("main")].all(
+        box => encloses(tab.bounding_box(box), heading)
+      ) {
+        hidden.push((opener, width, height))
+      }
+
+      tab.press("escape")
+    }
+
+    tab.close()
+  }
+
+  expect hidden == []
 }
