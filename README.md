@@ -19,7 +19,7 @@ It's inspired by the ancient eel farming of the Gunditjmara people, at Budj Bim 
 - **Hand it in, or hand it out.** "Save a copy", at the foot of the panel, asks for the group's name, of up to 30 characters, and downloads a file such as Blue-Herons-year-3.eels. The Yearbook shows the name as it was typed. "Open a copy" checks a file, and asks before it replaces the wetland. It refuses one that isn't a copy, is cut short or breaks a rule of the wetland.
 - **Compare plans.** Open the same copy, and do the same jobs in the same order before time moves. Each finished year's numbers, and the challenges met by its end, are then the same, whatever the pace, the frame rate, the pauses and the reloads.
 
-On an upright phone or tablet, the map takes the whole width, with the panel below it. In a wide window, or on a phone held sideways, the panel is beside the map. On a small map, a marked pond's label is orange but has just its name, and a line at the head of the panel says what orange means. Messages show below the top bar, and never cover its buttons.
+On an upright phone or tablet, the map takes the whole width, with the panel below it. In a wide window, or on a phone held sideways, the panel is beside the map. On a small map, a marked pond's label is orange but has just its name, and a line at the head of the panel says what orange means. Messages show below the top bar, and never cover its buttons. About and the Yearbook open at their headings, in any window.
 
 ## Its limits
 - All of the ponds share one water level, so a wall stops eels but doesn't dam water. An exit that's level with the water is open.
@@ -66,6 +66,7 @@ These are only tested:
 - That the button and the keys undo when they should, and that no message covers a button of the top bar, in windows from 320 by 600 and 568 by 320 up.
 - That the page keeps the wetland when it should, and warns when it can't. page/keeping.tests has three tabs play at once.
 - That one copy and one plan give the same four years in Chromium, at each pace and with pauses and reloads, as they do outside a browser. No other browser has been tried.
+- That every dialog opens with its heading in view, in windows from 320 by 600 and 568 by 320 up.
 - That Tab reaches both commands for copies, in windows from 320 by 600 and 568 by 320 up.
 - That the map fills upright windows from 761 to 1,200 pixels wide, and that every pond's label fits in windows from 320 to 1,400 pixels wide and at least 600 high, and in sideways ones from 568 by 320 to 932 by 560.
 - That wherever the labels have only names, the line about orange is in view and covers no pond or label.

@@ -3,7 +3,8 @@ import widgets/dialog
 
 pub view About(on.close) {
   <dialog.Dialog class="about" aria-label="About this wetland" on.close={on.close()}>
-    <h2>"With credit to the Gunditjmara people"</h2>
+    // A dialog scrolls to where its focus begins, which would otherwise be "Close".
+    <h2 tabindex="-1" autofocus>"With credit to the Gunditjmara people"</h2>
     <p>
       "At Budj Bim, in south-western Victoria, the Gunditjmara have used channels, weirs and woven "
       "baskets to guide, keep and harvest kooyang, the short-finned eel. Their stone works go back "

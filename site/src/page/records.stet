@@ -46,7 +46,7 @@ pub view Records(on.close) {
   live table = data_table.table(@lines, line => "{line.year}", @columns, is_paged: false)
 
   <dialog.Dialog class="records" aria-label="Yearbook" on.close={on.close()}>
-    <h2>"Yearbook"</h2>
+    <h2 tabindex="-1" autofocus>"Yearbook"</h2>
     if not game.group.is_empty() { <h3 class="group">{game.group}</h3> }
     <p>
       "The latest year isn't over yet. The traps are emptied every {lifting_days} days. "
