@@ -177,3 +177,20 @@ test "a challenge that a job led to stays ticked, years later" {
   expect group.undo() == moon_link and group.world.works == World.for_class().works
   expect group.world.challenges_met == [:new_pond] and group.world.year_number() == 2
 }
+
+test "a job that builds nothing, partway through a day of the Flood, changes no year's catch" {
+  set_time_limit(4m)
+  var group = Group()
+  group.world.advance(each(26.875, 28.25))
+  (id, job) = each(
+    (trapped, Job.trap(45)),
+    (route_between(:reed, :lagoon), Job.cut(70)),
+    (route_between(:spring, :heron), Job.wall(90)),
+  )
+  group.work(id, job)
+  expect group.last is none
+
+  while group.world.year_number() < 3 { group.world.advance(1) }
+  expect group.world.past_years.map(year => (year.kilograms(), year.taken))
+    == [(139, 74), (248, 123), (169, 88)]
+}

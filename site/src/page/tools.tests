@@ -2,6 +2,7 @@
 import test_tabs { BrowserTab, css, wait }
 import ../life/lesson { Lesson }
 import ../life/shapes { curves }
+import ../life/world { World }
 import ../looking { click_on, tap_on }
 import ../rules/places { route_between }
 import ./copies { name_field, open_and_accept, save_copy, starting_copy }
@@ -231,4 +232,20 @@ test "Ctrl+Z does nothing while any dialog is open, wherever the focus goes" {
 
   tab.press("ctrl+z")
   expect has_loads(tab, 81)
+}
+
+test "in a copy from the Flood, a trap that's set to its own weave leaves three years as they were" {
+  set_time_limit(8m)
+  var world = World.for_class()
+  world.advance(26.875)
+  tab = open_paused()
+  open_and_accept(tab, Lesson { world }.to_bytes())
+  tab.click("Trap")
+  tab.type("Weave", "45")
+  use(tab, "Trap", trapped)
+  expect tab.is_disabled("Undo")
+
+  run_until(tab, "Year 4 · Rains")
+  expect yearbook_cells(tab)[..21].chunks(7).map(line => "{line[4]} eels, {line[6]} kg")
+    == ["74 eels, 139 kg", "123 eels, 248 kg", "88 eels, 169 kg"]
 }
