@@ -96,6 +96,9 @@ pub fn World.work(edit self, id: RouteId, job: Job) {
   claim if fails { identical(self, old self) }
   claim @stock.at_camp == old @stock.at_camp and @stock.gone_to_sea == old @stock.gone_to_sea
 
+  // Nor does a job that changes no bed, wall or trap change anything else, whenever it's done.
+  claim if @has_same_works(old self, id) { identical(self, old self) }
+
   // The yearbook only hears of a job once time passes, so one that's undone in a pause is
   // forgotten.
   claim identical(@this_year, old @this_year) and identical(@past_years, old @past_years)
