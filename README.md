@@ -37,6 +37,7 @@ These are proved, mostly in site/src/rules and site/src/life, and each says wher
 - **A pond is marked as cut off only if every exit lies above the coming low water.** If nobody builds meanwhile, a marked pond has no way out on the last day before the rain, and an unmarked one has a way out on every day after the Rains. The map asks for rings round just this year's marked ponds.
 - **Stone is never made, lost or overspent,** and a load does ten centimetres of digging or wall. A bed or a wall ends up at the height that was chosen, and work on one route changes no other channel.
 - **A job that the heights and the stone allow is never refused,** whatever the date. A channel is refused only if it's above its creek's bed, or stone is short. A wall is refused only if there's no channel, it's no higher than the bed, or stone is short. A trap is refused only if there's no channel, and removing never is. A job that isn't refused is done, and one that is changes nothing. Which reason is given is only tested.
+- **A job that changes no bed, wall or trap leaves the wetland just as it was,** down to each eel and the luck that's to come, whenever it's done. So it changes no year's numbers.
 - **A job that's undone at once leaves the wetland just as it was,** down to each eel and the luck that's to come. Only a tick that it earned stays. The job to undo is the last that changed a bed, a wall or a trap. It's only tested that the same holds after waiting in a pause, and that a tick changes no numbers.
 - **Undo changes no other route's works, and never turns back time.** Once time has moved, this is only partly proved. Putting a route back is proved to restore its bed, its wall, its weave and the stone. It leaves alone the other routes' works, the clock, the yearbook, a spoiled season and the ticks, and brings no eel back from the camp or the sea. It's only tested that a late Undo does just that and nothing else, and that each trap ends up with the right eels.
 - **Pace and frame rate never change what happens to the eels.** Time passes in equal steps, and the same number of steps gives the same wetland, however they're shared among the frames. That a year takes two minutes, and that the eels glide between steps, are only tested.

@@ -103,6 +103,14 @@ pub fn World.work(edit self, id: RouteId, job: Job) {
   // forgotten.
   claim identical(@this_year, old @this_year) and identical(@past_years, old @past_years)
 
+  // No job touches the clock, the trails or the luck that's to come.
+  claim @is_same_but_for_ticks(World {
+    ..old self,
+    works: @works,
+    stock: @stock,
+    waterways: @waterways,
+  })
+
   // A job changes no channel but its own, and leaves that at the height that was chosen.
   claim every other: RouteId {
     other == id or identical(@works.channels[other], (old @works).channels[other])
@@ -119,12 +127,18 @@ pub fn World.work(edit self, id: RouteId, job: Job) {
   claim if job is :remove(:wall) { @works.channels[id].wall is none }
   claim if job is :remove(:channel) { @works.channels[id].bed == places.routes[id].creek }
 
-  // The eels sense the change at once.
-  claim if succeeds { @waterways.is_open(id) == @works.is_open(id, @level()) }
+  // The eels sense any change at once.
+  claim identical(self, old self) or @waterways.is_open(id) == @works.is_open(id, @level())
 
+  before = copy self
   job.carry_out(id, edit @works, edit @stock)
-  @survey()
-  @tick_off_challenges()
+  if @has_same_works(before, id) {
+    // A survey would count the ponds' eels again partway through the day, and so change their luck.
+    self = before
+  } else {
+    @survey()
+    @tick_off_challenges()
+  }
 }
 
 // Takes back the one job that has been done on this route since the world was as in `before`.
