@@ -4,7 +4,11 @@ An invented wetland for a classroom, drawn in the browser by WebGPU. Seasonal wa
 
 It's inspired by the ancient eel farming of the Gunditjmara people, at Budj Bim in south-western Victoria, Australia. The map, its names and its numbers are all made up, and it doesn't speak for them.
 
-**For teachers:** the About text on Budj Bim hasn't been checked against a source, so check it before you teach from it.
+**For teachers:**
+- **Away from the computer that serves it, the page needs https.** Over plain http it says that the browser has no WebGPU, and another browser won't help.
+- The About text on Budj Bim hasn't been checked against a source, so check it before you teach from it.
+
+To try it on your own computer:
 
     stet run    # serves it at http://127.0.0.1:8080
 
@@ -24,10 +28,14 @@ On an upright phone or tablet, the map takes the whole width, with the panel bel
 ## Its limits
 - All of the ponds share one water level, so a wall stops eels but doesn't dam water. An exit that's level with the water is open.
 - A pond is cut off when all of its own exits are closed, for the marks and the challenges alike. It needn't have a way to the sea. Eels in a pond that's cut off grow slowly, and none dies.
+- No young arrive while 5,000 eels are swimming.
+- A double click with Remove is two jobs, and only the second can be undone.
+- Taking a job back with Remove or another job, even within one pause, can change later years' numbers. Undo, before time moves, doesn't.
 - A channel can be filled in with eels in it, and they finish their swim over land. None is lost.
 - Once time has moved, Undo can only come near a trap's old catch. The eels that the job freed go back in from wherever they're swimming, while there's room. Those that have reached the sea, the camp or another trap stay there. Eels that the trap has caught since stay in it, unless its old weave lets them through, or the job was to set it.
 - A browser keeps one wetland, which is that of the tab that was opened last. An older tab can still be played, but never overwrites it, even once the newer tab is closed. There, and while the browser won't store anything, the panel says that the wetland isn't being saved. Leaving the page asks first only while it says so and something has been built, on any visit since the start, even if it was undone.
-- A browser that crashes may lose up to a minute of what it was given to keep, and clearing its data loses the wetland. A copy is the safe way to keep one.
+- A browser that crashes may lose up to a minute of what it was given to keep, and clearing its data loses the wetland. A paused page doesn't notice that the browser's data has been cleared. A copy is the safe way to keep a wetland.
+- On a touch screen as small as 568 by 320, two labels overlap, and a third message runs off the bottom.
 - **A copy isn't proof against cheating.** Someone who edits the file can change the name, the ticks or the catch, so long as the wetland still keeps its rules.
 
 ## The rules that it keeps
@@ -69,7 +77,7 @@ These are only tested:
 - That one copy and one plan give the same four years in Chromium, at each pace and with pauses and reloads, as they do outside a browser. No other browser has been tried.
 - That every dialog opens with its heading in view, in windows from 320 by 600 and 568 by 320 up.
 - That Tab reaches both commands for copies, in windows from 320 by 600 and 568 by 320 up.
-- That the map fills upright windows from 761 to 1,200 pixels wide, and that every pond's label fits in windows from 320 to 1,400 pixels wide and at least 600 high, and in sideways ones from 568 by 320 to 932 by 560.
+- That the map fills upright windows from 761 to 1,200 pixels wide, and that every pond's label fits in windows from 320 to 1,400 pixels wide and at least 600 high, and in sideways ones from 568 by 320 to 932 by 560. Those windows have a mouse, and a touch screen's larger buttons leave the map less room.
 - That wherever the labels have only names, the line about orange is in view and covers no pond or label.
 - That a finger never changes a route until the caption has said what the tap will do. page/map.tests mixes taps, clicks, gestures and tools at random, beside a model that only the caption's words can change.
 - That while the caption follows the mouse, a click does what it says, however the map has moved.
