@@ -14,8 +14,7 @@ pub view Copies() {
 
   <section>
     <h2>"Copies"</h2>
-    // The browser's file chooser is a dialog too, though it's no part of the page.
-    <div class="row" on.cancel={dialogs.hear_closing()}>
+    <div class="row">
       <button class="small" on.click={@is_naming = true}>
         <Icon name={icons.download}/>
         "Save a copy"

@@ -11,6 +11,9 @@ var pressed_at = 0.0
 // This watches the page itself, so that no dialog and no way of closing one can be left out. It
 // also wakes as one opens, which does no harm, since nothing behind that can be pressed.
 task watch_dialogs {
+  // The browser's file chooser is a dialog too. Copies tells of one that closes with a file.
+  browser.window.on_cancel(_ => hear_closing(), capture: true)
+
   loop {
     await Window.wait_for_match("dialog[open]")
     hear_closing()
