@@ -1,5 +1,7 @@
 import shading { vec2 }
+import test_tabs { css }
 import ../rules/places { route_between }
+import ./keeping { has_loads, open_on_laptop, toasts_in, use }
 
 test "each route can be picked by its middle, and each pond by its center" {
   for id in 0..route_count {
@@ -26,4 +28,51 @@ test "a sill that's level with the water counts as open" {
   expect when_open(40, year) == "It stays open through this year's dry."
   expect when_open(each(41, 150), year) == "It's open in the flood, and closed at low water."
   expect when_open(151, year) == "Even this year's flood won't reach it."
+}
+
+test "a pond has a way to the sea until both mouths are walled" with test_tabs {
+  set_time_limit(2m)
+  tab = open_on_laptop()
+  tab.click("Wall")
+  tab.type("Height of the wall", "200")
+  use(tab, "Wall", "Tea-tree Lagoon to the sea")
+  tab.focus("Look at Great Swamp")
+  expect tab.texts(css(".hint")).join("").ends_with("The way to the sea is open.")
+
+  use(tab, "Wall", "Swan Reach to the sea")
+  tab.focus("Look at Great Swamp")
+  expect has_loads(tab, 48)
+  expect tab.texts(css(".hint"))
+    .join("")
+    .ends_with("It's linked to another pond, but not to the sea.")
+}
+
+test "the page says why a job is refused, and Undo passes over it" with test_tabs {
+  set_time_limit(2m)
+  tab = open_on_laptop()
+  tab.type("Height of the bed", "140")
+  for tool in ["Channel", "Wall"] { use(tab, tool, "Lava Pool to Reed Pond") }
+  expect toasts_in(tab) == [
+    "A wall has to stand higher than the bed.",
+    "This creek is already lower than that. To raise it, build a wall.",
+  ]
+  expect tab.is_disabled("Undo")
+
+  tab.click("Channel")
+  tab.type("Height of the bed", "0")
+  for route in [
+    "Sedge Hollow to the sea",
+    "Duck Hole to the sea",
+    "Moon Pond to Heron Pool",
+    "Moon Pond to Spring Pond",
+  ] {
+    use(tab, "Channel", route)
+  }
+
+  expect tab.is_visible("1 load of stone left")
+  use(tab, "Channel", "Heron Pool to Duck Hole")
+  expect toasts_in(tab).first() == "There isn't enough stone. Remove something to get some back."
+  tab.click("Undo")
+  expect toasts_in(tab).first() == "Undid the last job on Moon Pond to Spring Pond."
+  expect has_loads(tab, 21)
 }

@@ -1,4 +1,5 @@
-import test_tabs { css, open_tab, wait }
+import test_tabs { BrowserTab, css, open_tab, role, wait }
+import ./keeping { open_on_laptop, run_fast }
 
 with test_tabs
 
@@ -29,4 +30,19 @@ test "the yearbook agrees with the census, and starting again clears them" {
   tab.click("Start again")
   tab.click("Clear the wetland")
   expect tab.is_visible("2,475 eels have entered")
+}
+
+fn seasons_on_offer(tab: BrowserTab) -> List<Text> {
+  Season.all.map(season => "{season.title}").filter(title => tab.is_enabled(role(:button, title)))
+}
+
+test "a season's trails can be chosen once it has begun, until the class starts again" {
+  set_time_limit(2m)
+  tab = open_on_laptop()
+  expect seasons_on_offer(tab) == ["Rains"]
+  run_fast(tab, 3s)
+  expect tab.is_visible("Year 1 · Flood") and seasons_on_offer(tab) == ["Rains", "Flood"]
+  tab.click("Start again")
+  tab.click("Clear the wetland")
+  expect seasons_on_offer(tab) == ["Rains"]
 }

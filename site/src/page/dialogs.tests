@@ -5,18 +5,11 @@ import ../life/shapes { curves }
 import ../looking { click_on, encloses, open_on_touch_screen, pixel_of, tap_on }
 import ../rules/places { route_between }
 import ./copies { choose, open_and_accept, save_copy, starting_copy }
-import ./keeping { has_loads, open_paused, use }
+import ./keeping { has_loads, open_on_laptop, use }
 
 with test_tabs
 
 const duck_site = curves[route_between(:heron, :duck)].point(0.5)
-
-fn open_on_laptop() -> BrowserTab {
-  tab = open_paused()
-  tab.resize(1366, 768)
-  wait(500ms)
-  tab
-}
 
 // The second click goes to whatever is at that spot by then.
 fn click_twice(tab: BrowserTab, button: Str) {
@@ -166,6 +159,23 @@ test "a press that begins just after a dialog closes changes nothing, however lo
     tab.pointer_up()
     expect has_loads(tab, 65)
   }
+}
+
+test "a second tap that comes just after a dialog closes leaves the choice for a later one" {
+  set_time_limit(2m)
+  tab = open_on_laptop()
+  moon_site = curves[route_between(:moon, :heron)].point(0.5)
+  open_and_close(tab, "About", "Close")
+  for _ in 0..2 {
+    wait(100ms)
+    tap_on(tab, moon_site)
+  }
+
+  expect has_loads(tab, 81)
+  expect tab.is_visible("Tap again to cut it to 40 cm, which leaves 65 loads of stone.")
+  wait(1s)
+  tap_on(tab, moon_site)
+  expect has_loads(tab, 65)
 }
 
 test "in any window, every dialog opens with all of its heading in view" {

@@ -1,4 +1,5 @@
-import test_tabs { open_tab }
+import test_tabs { open_tab, wait }
+import ./keeping { kept_lesson, open_on_laptop, use }
 
 with test_tabs
 
@@ -29,7 +30,32 @@ test "the browser asks before a reload just when there's a student's work that i
   // The channel was cut on the visit before, and is still work to lose.
   tab.set_storage_full(true)
   tab.click("Play")
-  test_tabs.wait(5s)
+  wait(5s)
   tab.reload()
   expect tab.browser_messages() == ["Leave site?"]
+}
+
+test "a job that changes nothing leaves nothing to undo, but the browser still asks before a reload" {
+  set_time_limit(2m)
+  tab = open_on_laptop()
+  tab.set_storage_full(true)
+  tab.click("Trap")
+  tab.type("Weave", "45")
+  use(tab, "Trap", "Great Swamp to Tea-tree Lagoon")
+  expect tab.is_disabled("Undo")
+  tab.reload()
+  expect tab.browser_messages() == ["Leave site?"]
+}
+
+test "a frame passes a quarter of a second at most, however long it took" {
+  set_time_limit(2m)
+  tab = open_on_laptop()
+  tab.set_frame_rate(1)
+  start = kept_lesson(tab).world.days
+  tab.click("Play")
+  wait(40s)
+  tab.click("Pause")
+
+  // The 40 seconds have 40 frames, or 41 if one falls at each end.
+  expect 30 <= kept_lesson(tab).world.days - start <= 31 and tab.is_visible("Year 1 · Rains")
 }

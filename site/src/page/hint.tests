@@ -100,6 +100,17 @@ test "a finger that lands just inside the caption keeps the choice, and one just
   }
 }
 
+test "a tap on the caption keeps the choice, though a thumb comes down on the panel meanwhile" {
+  set_time_limit(2m)
+  tab = open_on_touch_screen(667, 375)
+  tap_on(tab, moon_site)
+  words = tab.bounding_box(css(".hint em"))
+  tab.finger_down(css("main"), words.x + 10, words.y + words.height / 2)
+  tab.finger_down(css(".almanac h2"), 5, 5, finger: 2)
+  for finger in 1..=2 { tab.finger_up(finger: finger) }
+  expect tab.texts(css(".hint b")) == ["Moon Pond to Heron Pool."]
+}
+
 test "the map under the caption works for a mouse, and for a finger that has chosen nothing" {
   set_time_limit(2m)
   tab = open_on_touch_screen(667, 375)

@@ -20,6 +20,13 @@ pub fn open_paused(browser: Str = "tab") -> BrowserTab {
   tab
 }
 
+pub fn open_on_laptop() -> BrowserTab {
+  tab = open_paused()
+  tab.resize(1366, 768)
+  wait(500ms)
+  tab
+}
+
 pub fn use(tab: BrowserTab, tool: Str, route: Str) {
   tab.click(tool)
   tab.press_in("{tool}: {route}", "enter")
@@ -31,6 +38,7 @@ pub fn has_loads(tab: BrowserTab, loads: Int) -> Bool {
 
 pub fn is_paused(tab: BrowserTab) -> Bool { tab.attribute("Pause", "aria-pressed") == "true" }
 
+// The newest comes first.
 pub fn toasts_in(tab: BrowserTab) -> List<Text> {
   tab.texts(css(".toast")).map(toast => toast.replace(" ×", ""))
 }

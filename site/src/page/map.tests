@@ -466,3 +466,21 @@ test "the wheel brings the caption to the pointer, though the page hasn't seen t
   tab.scroll_by(css("canvas"), 0, -100)
   expect caption(tab).starts_with("Great Swamp. It has")
 }
+
+test "a resize takes the caption from the mouse, and leaves a finger's choice alone" {
+  set_time_limit(2m)
+  tab = keeping.open_on_laptop()
+  site = curves[route_between(:moon, :heron)].point(0.5)
+  point_to(tab, site)
+  expect caption(tab).starts_with("Moon Pond to Heron Pool.")
+  tab.resize(1300, 768)
+  wait(500ms)
+  expect caption(tab) == "Click a dotted line to cut a channel, or a creek to deepen it."
+
+  tap_on(tab, site)
+  tab.resize(768, 1024)
+  wait(500ms)
+  expect tab.is_visible("Tap again to cut it to 40 cm, which leaves 65 loads of stone.")
+  tap_on(tab, site)
+  expect keeping.has_loads(tab, 65)
+}

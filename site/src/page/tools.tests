@@ -7,8 +7,8 @@ import ../looking { click_on, tap_on }
 import ../rules/places { route_between }
 import ./copies { name_field, open_and_accept, save_copy, starting_copy }
 import ./keeping {
-  all_numbers, has_loads, is_paused, kept_lesson, open_paused, run_fast, toasts_in, use,
-  yearbook_cells,
+  all_numbers, has_loads, is_paused, kept_lesson, open_on_laptop, open_paused, run_fast, toasts_in,
+  use, yearbook_cells,
 }
 
 with test_tabs
@@ -234,6 +234,10 @@ test "Ctrl+Z does nothing while any dialog is open, wherever the focus goes" {
   expect has_loads(tab, 81)
 }
 
+fn first_three_catches(tab: BrowserTab) -> Text {
+  yearbook_cells(tab)[..21].chunks(7).map(line => "{line[4]} eels, {line[6]} kg").join("; ")
+}
+
 test "in a copy from the Flood, a trap that's set to its own weave leaves three years as they were" {
   set_time_limit(8m)
   var world = World.for_class()
@@ -246,6 +250,23 @@ test "in a copy from the Flood, a trap that's set to its own weave leaves three 
   expect tab.is_disabled("Undo")
 
   run_until(tab, "Year 4 · Rains")
-  expect yearbook_cells(tab)[..21].chunks(7).map(line => "{line[4]} eels, {line[6]} kg")
-    == ["74 eels, 139 kg", "123 eels, 248 kg", "88 eels, 169 kg"]
+  expect first_three_catches(tab) == "74 eels, 139 kg; 123 eels, 248 kg; 88 eels, 169 kg"
+}
+
+test "a trap that's put back after a second has its eels, and after twenty it has none" {
+  set_time_limit(8m)
+  (time, held, years) = each(
+    (1s, 3, "82 eels, 154 kg; 129 eels, 258 kg; 78 eels, 154 kg"),
+    (20s, 0, "50 eels, 96 kg; 128 eels, 257 kg; 88 eels, 165 kg"),
+  )
+  tab = open_on_laptop()
+  use(tab, "Remove", trapped)
+  tab.click("Play")
+  wait(time)
+  tab.click("Pause")
+  tab.click("Undo")
+  expect about(tab, trapped).ends_with("Its 45 mm trap holds {held} of 24.")
+
+  run_until(tab, "Year 4 · Rains")
+  expect first_three_catches(tab) == years
 }
