@@ -6,14 +6,14 @@ import ./page/almanac { Almanac }
 import ./page/bar { Bar }
 import ./page/census { Census }
 import ./page/copies { Copies }
-import ./page/dialogs
 import ./page/game
 import ./page/goals { Goals }
 import ./page/keeping { NotKept }
 import ./page/labels { OrangeKey }
 import ./page/map { WetlandMap }
+import ./page/pointing
 import ./page/toolbox { Toolbox }
-import ./page/tools
+import ./page/undoing
 
 // A copy replaces the wetland only if the class agrees, and there's just one way to write to
 // storage.
@@ -23,8 +23,8 @@ claim never uses Storage.set except [keeping.store]
 view Page() {
   <main
     class="page dark"
-    on.keydown={tools.hear_key(event)}
-    on.pointerdown={dialogs.hear_press(event)}
+    on.keydown={undoing.hear_key(event)}
+    on.pointerdown={pointing.hear_press(event)}
   >
     <Bar/>
     <WetlandMap/>

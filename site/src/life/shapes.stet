@@ -52,8 +52,10 @@ pub fn coast_y(x: F32) -> F32 { 132 + sin(x * 0.045 + 0.6) * 2.4 + sin(x * 0.13)
 // A route's winding line. It begins and ends in water that never dries.
 pub data Curve { start: Vec2, end: Vec2, bend: F32, wiggle: F32 }
 
-// These say how far along its curve a channel has its sill, where a wall stands, and its trap.
+// These say how far along its curve a channel has its sill, where a wall stands, and its trap. The
+// two are on either side of the middle, which is how Remove tells which one it's aimed at.
 pub const sill_along: F32 = 0.44
+pub const middle_along: F32 = 0.5
 pub const trap_along: F32 = 0.58
 
 pub const curves: List<Curve> = List.filled_by(route_count, id => {

@@ -4,8 +4,8 @@ import widgets/dialog
 import ../rules/water { Season }
 import ./about { About }
 import ./game { Pace }
+import ./pointing
 import ./records { Records }
-import ./tools
 
 pub view Bar() {
   var shows_records = false
@@ -42,7 +42,7 @@ action start_again() {
     is_destructive: true,
   ) {
     game.start_again()
-    tools.end_choice()
+    pointing.end_choice()
   }
 }
 

@@ -7,7 +7,7 @@ import widgets/toasts
 import ../life/lesson { GroupName, Lesson, file_name_for, longest_group_name, signature }
 import ./dialogs
 import ./game
-import ./tools
+import ./pointing
 
 pub view Copies() {
   var is_naming = false
@@ -77,7 +77,7 @@ action open_copy(file: File) {
     is_destructive: true,
   ) {
     game.bring_back(lesson)
-    tools.end_choice()
+    pointing.end_choice()
   }
 }
 

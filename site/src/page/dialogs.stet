@@ -4,9 +4,8 @@ import browser
 
 const stray_ms = 500.0
 
-// These are on the events' own clock, since a busy page hears of a press well after it was made.
+// This is on the events' own clock, since a busy page hears of a press well after it was made.
 var closed_at: F64? = none
-var pressed_at = 0.0
 
 // This watches the page itself, so that no dialog and no way of closing one can be left out. It
 // also wakes as one opens, which does no harm, since nothing behind that can be pressed.
@@ -21,6 +20,7 @@ task watch_dialogs {
 }
 
 pub fn hear_closing() { @closed_at = browser.window.performance.now() }
-pub fn hear_press(event: PointerEvent) { @pressed_at = event.time_stamp }
 
-pub fn was_press_stray() -> Bool { @closed_at is some(time) and @pressed_at < time + stray_ms }
+pub fn is_stray(pressed_at: F64) -> Bool {
+  @closed_at is some(time) and pressed_at < time + stray_ms
+}

@@ -3,6 +3,7 @@ import page
 import ../rules/places { routes }
 import ./advice
 import ./game
+import ./pointing
 import ./tools { Tool }
 
 table prompt_for(tool: Tool) -> Str {
@@ -20,7 +21,7 @@ pub fn is_under(event: PointerEvent) -> Bool {
 
 pub view Hint() {
   <p class="hint">
-    match tools.target {
+    match pointing.target {
       none => "{prompt_for(tools.tool)}"
       some(:pond(pond)) => {
         <b>"{pond.title}. "</b>
@@ -30,7 +31,7 @@ pub view Hint() {
         <b>"{routes[id].title()}. "</b>
         <span>{advice.about_route(game.wetland, id)}</span>
         if tools.job_at(id, along) is some(job) {
-          gesture = if tools.is_chosen { "Tap again" } else { "Click" }
+          gesture = if pointing.is_chosen { "Tap again" } else { "Click" }
           <em>{advice.about_job(game.wetland, id, job, gesture)}</em>
         }
       }

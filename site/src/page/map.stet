@@ -3,13 +3,14 @@ import page
 import extra/gestures { Motion }
 import extra/zoomable/buttons { Buttons }
 import ../draw/scene { Outlook }
-import ../life/shapes { sill_along }
+import ../life/shapes { middle_along, sill_along }
 import ../rules/places { route_count, routes }
 import ./advice { Target }
 import ./game
 import ./hint { Hint }
 import ./labels { Labels }
 import ./picture { Picture }
+import ./pointing
 import ./tools
 import ./viewport { Viewport, closest_zoom }
 
@@ -22,7 +23,6 @@ pub var frame = Viewport {}
 pub var top = 0.0
 
 var pointers = gestures.Pointers.new()
-var was_caption_pressed = false
 
 // Where the mouse is on the canvas, so that the caption can follow when the map moves under it.
 var mouse: (F64, F64)? = none
@@ -31,7 +31,7 @@ live outlook = Outlook {
   camera: @frame.camera(),
   trail_season: game.trail_season,
   shows_sites: tools.tool == :channel,
-  pointed: if tools.target is some(:route(id, _)) { id } else { none },
+  pointed: if pointing.target is some(:route(id, _)) { id } else { none },
 }
 
 pub view WetlandMap() {
@@ -46,7 +46,7 @@ pub view WetlandMap() {
       await Window.wait_for(["resize"])
 
       // The window may have moved as well, so there's no telling what's under the mouse.
-      if @mouse is not none { lose_mouse() }
+      if @mouse is not none { track_mouse(none) }
     }
   }
 
@@ -57,7 +57,7 @@ pub view WetlandMap() {
       on.pointermove={move(event)}
       on.pointerup={lift(event)}
       on.pointercancel={@pointers.cancel(event)}
-      on.pointerleave={if not event.touch { lose_mouse() }}
+      on.pointerleave={if not event.touch { track_mouse(none) }}
       on.wheel.prevent={turn_wheel(event)}
     />
     <Labels viewport={@frame}/>
@@ -76,8 +76,9 @@ view Sites() {
   for id in 0..route_count {
     title = routes[id].title()
 
-    // Remove takes a route's trap first, so a wall beside one needs a button of its own.
-    if tools.job_at(id, sill_along) != tools.job_at(id, 0.5) {
+    // A route's button is at its middle, where Remove takes the trap first. So a wall beside a trap
+    // needs a button of its own.
+    if tools.job_at(id, sill_along) != tools.job_at(id, middle_along) {
       <Site
         label="Remove the wall: {title}"
         target={:route(id, sill_along)}
@@ -90,12 +91,16 @@ view Sites() {
     <Site
       id="route-{id}"
       label="{tools.tool.title}: {title}"
-      target={:route(id, 0.5)}
-      on.click={tools.use_on(id, 0.5)}
+      target={:route(id, middle_along)}
+      on.click={tools.use_on(id, middle_along)}
     />
   }
   for pond in places.ponds {
-    <Site label="Look at {pond.title}" target={:pond(pond)} on.click={tools.point_at(:pond(pond))}/>
+    <Site
+      label="Look at {pond.title}"
+      target={:pond(pond)}
+      on.click={pointing.point_at(:pond(pond))}
+    />
   }
 }
 
@@ -108,60 +113,54 @@ view Site(label: Str, target: Target, ...button) {
     style.left="{@at.x}px"
     style.top="{@at.y}px"
     on.focus={
-      tools.point_at(target)
+      pointing.point_at(target)
       @frame.center_on(target.position())
     }
-    on.blur={tools.point_at(none)}
+    on.blur={pointing.point_at(none)}
     ...
   ></button>
 }
 
-fn target_under(event: PointerEvent) -> Target? {
-  advice.target_at(@frame.to_map(event.x, event.y))
+fn target_under(x: F64, y: F64) -> Target? { advice.target_at(@frame.to_map(x, y)) }
+
+// `at` is none once the page can't tell where the mouse is.
+fn track_mouse(at: (F64, F64)?) {
+  @mouse = at
+  pointing.point_at(if at is some((x, y)) { target_under(x, y) } else { none })
 }
 
 fn press(event: PointerEvent) {
   @pointers.press(event)
-  @was_caption_pressed = hint.is_under(event)
+  pointing.hear_press_on_map(event)
 }
 
 fn move(event: PointerEvent) {
   if @pointers.move(event) is some(motion) { follow(motion) }
-  if not event.touch { point_with_mouse(event.x, event.y) }
-}
-
-fn point_with_mouse(x: F64, y: F64) {
-  @mouse = (x, y)
-  tools.point_at(advice.target_at(@frame.to_map(x, y)))
-}
-
-fn lose_mouse() {
-  @mouse = none
-  tools.point_at(none)
+  if not event.touch { track_mouse((event.x, event.y)) }
 }
 
 // A wheel's own position is rounded to whole pixels, and a click's isn't.
 fn turn_wheel(event: PointerEvent) {
-  if @mouse is none { @mouse = (event.x, event.y) }
+  if @mouse is none { track_mouse((event.x, event.y)) }
   follow(gestures.wheel(event, always_zooms: true))
 }
 
 fn lift(event: PointerEvent) {
   if not @pointers.lift(event) {
-    if event.touch { tools.end_choice() }
+    if event.touch { pointing.end_choice() }
   } else if event.touch {
-    @mouse = none
-    tools.tap(target_under(event), @was_caption_pressed)
+    track_mouse(none)
+    pointing.tap(target_under(event.x, event.y))
   } else {
-    @mouse = (event.x, event.y)
-    tools.click(target_under(event))
+    track_mouse((event.x, event.y))
+    pointing.click(target_under(event.x, event.y))
   }
 }
 
 fn follow(motion: Motion) {
   @frame.follow(motion)
-  tools.end_choice()
-  if @mouse is some((x, y)) { point_with_mouse(x, y) }
+  pointing.end_choice()
+  if @mouse is not none { track_mouse(@mouse) }
 }
 
 fn zoom_by(scale: F64) {

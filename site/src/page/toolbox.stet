@@ -4,6 +4,7 @@ import ../rules/trap
 import ./advice
 import ./game
 import ./tools { Tool }
+import ./undoing { UndoButton }
 
 table icon_of(tool: Tool) -> icons.Drawing {
   :channel => icons.shovel
@@ -18,10 +19,7 @@ pub view Toolbox() {
   <section>
     <header class="build">
       <h2>"Build"</h2>
-      <button class="small" disabled={not game.can_undo} on.click={tools.click_undo(event)}>
-        <Icon name={icons.undo_2}/>
-        "Undo"
-      </button>
+      <UndoButton/>
       <span class="muted">"{@stone.with_noun("load", "loads")} of stone left"</span>
     </header>
     <div class="tools" role="group" aria-label="Tool">
