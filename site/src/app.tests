@@ -1,15 +1,19 @@
 // These tests work on the map. Most open it in a tab that has a GPU, and look at the picture.
 import shading { Vec2, vec2 }
-import test_tabs { css, open_tab, role, wait }
+import test_tabs { css, role, wait }
 import ./draw/camp
 import ./draw/plants
 import ./draw/swans
 import ./life/shapes { basin_of, curves, sill_along, trap_along }
 import ./looking {
-  click_on, color_of, colors_around, is_basalt, is_chalk, is_earth, is_gold, is_green, is_mint,
-  is_orange, is_ringed, is_silver, is_water, open_with_gpu, ringed_ponds, skip, tap_on,
+  color_of, colors_around, is_basalt, is_chalk, is_earth, is_gold, is_green, is_mint, is_ringed,
+  is_silver, is_water, ringed_ponds,
 }
-import ./rules/places { route_between }
+import ./playing {
+  click_on, moon_site, open_page, open_paused, open_with_gpu, point_to_route, skip, tap_on, use,
+  wait_for_drawing,
+}
+import ./rules/places { lagoon_mouth, lava_link, moon_link, route_between, trapped_creek }
 
 with test_tabs
 
@@ -19,7 +23,7 @@ const meadow: Vec2 = curves[route_between(:sedge, :sea)].point(0.45, 3)
 test "a high creek runs in the flood and empties in the dry, while the grass turns to straw" {
   set_time_limit(8m)
   tab = open_with_gpu()
-  high_creek = curves[route_between(:lava, :reed)].point(0.5)
+  high_creek = curves[lava_link].point(0.5)
   skip(tab, 17s)
   expect is_water(color_of(tab, high_creek))
   expect is_green(color_of(tab, meadow))
@@ -41,7 +45,7 @@ test "the picture comes back after the GPU is lost" {
 
 test "a browser without WebGPU is told so" {
   set_time_limit(2m)
-  expect open_tab("/").is_visible("This browser has no WebGPU, so it can't draw the wetland.")
+  expect open_page().is_visible("This browser has no WebGPU, so it can't draw the wetland.")
 }
 
 test "eels of each age show in a stocked pond, and none in the pond that has no channel" {
@@ -57,7 +61,7 @@ test "the example channel, wall and trap are drawn where they stand" {
   set_time_limit(8m)
   tab = open_with_gpu()
   (cut, walled) = (curves[route_between(:reed, :lagoon)], curves[route_between(:spring, :heron)])
-  (trapped, plain) = (curves[route_between(:swamp, :lagoon)], curves[route_between(:heron, :swan)])
+  (trapped, plain) = (curves[trapped_creek], curves[route_between(:heron, :swan)])
   expect colors_around(tab, cut.point(0.5, 3), 1).count(is_basalt) > 30
   expect colors_around(tab, plain.point(0.5, 3), 1).count(is_basalt) < 10
   expect colors_around(tab, walled.point(sill_along), 0.7).sum(color => color.b - color.r)
@@ -99,8 +103,8 @@ test "a creek has silver trails for a season when eels used it, and not for one 
     tab.click(role(:button, season))
     wait(8s)
     tab.set_gpu_drawing(true)
-    wait(500ms)
-    mouth = curves[route_between(:lagoon, :sea)].point(0.45)
+    wait_for_drawing()
+    mouth = curves[lagoon_mouth].point(0.45)
     redness.push(colors_around(tab, mouth, 1).sum(color => color.r))
   }
 
@@ -114,7 +118,7 @@ test "zooming in enlarges the picture about its middle" {
   beside_swamp = vec2(102, 36)
   expect not colors_around(tab, beside_swamp, 1).any(is_water)
   tab.click("Zoom in")
-  wait(500ms)
+  wait_for_drawing()
 
   // The same pixels now show the swamp, where eels hide about half of the water.
   expect colors_around(tab, beside_swamp, 1).count(is_water) > 50
@@ -123,16 +127,17 @@ test "zooming in enlarges the picture about its middle" {
 test "a click on a dotted line cuts a channel, and the pond keeps its ring unless that's low" {
   set_time_limit(8m)
   tab = open_with_gpu()
-  site = curves[route_between(:moon, :heron)].point(0.5)
-  expect colors_around(tab, site, 1).any(is_chalk) and not is_water(color_of(tab, site))
+  expect colors_around(tab, moon_site, 1).any(is_chalk) and not is_water(color_of(tab, moon_site))
 
   tab.type("Height of the bed", "50")
-  click_on(tab, site)
-  expect is_water(color_of(tab, site)) and is_ringed(tab, :moon)
+  click_on(tab, moon_site)
+  wait_for_drawing()
+  expect is_water(color_of(tab, moon_site)) and is_ringed(tab, :moon)
   expect tab.is_visible("66 loads of stone left") and tab.is_visible("Bed at 50 cm, open now.")
 
   tab.type("Height of the bed", "40")
-  click_on(tab, site)
+  click_on(tab, moon_site)
+  wait_for_drawing()
   expect not is_ringed(tab, :moon)
 }
 
@@ -140,12 +145,12 @@ test "Undo brings back the dry land and the ring at once" {
   set_time_limit(8m)
   tab = open_with_gpu()
   tab.click("Pause")
-  site = curves[route_between(:moon, :heron)].point(0.5)
-  click_on(tab, site)
-  expect is_water(color_of(tab, site)) and not is_ringed(tab, :moon)
+  click_on(tab, moon_site)
+  wait_for_drawing()
+  expect is_water(color_of(tab, moon_site)) and not is_ringed(tab, :moon)
   tab.click("Undo")
   wait(250ms)
-  expect not is_water(color_of(tab, site)) and is_ringed(tab, :moon)
+  expect not is_water(color_of(tab, moon_site)) and is_ringed(tab, :moon)
 }
 
 test "a route is highlighted from a finger's first tap until its second" {
@@ -153,11 +158,11 @@ test "a route is highlighted from a finger's first tap until its second" {
   tab = open_with_gpu()
   tab.click("Pause")
   tab.click("Remove")
-  creek = curves[route_between(:lava, :reed)]
+  creek = curves[lava_link]
   var is_lit = List<Bool>()
   for _ in 0..2 {
     tap_on(tab, creek.point(0.5))
-    wait(500ms)
+    wait_for_drawing()
     is_lit.push(colors_around(tab, creek.point(0.5, 4), 0.5).any(color => color.r > 160))
   }
 
@@ -168,11 +173,10 @@ test "the highlight goes to the route that a zoom by the wheel brings under the 
   set_time_limit(8m)
   tab = open_with_gpu()
   for button in ["Pause", "Remove", "Zoom in"] { tab.click(button) }
-  ids = [route_between(:swamp, :lagoon), route_between(:reed, :lagoon)]
-  (site, map) = (tab.bounding_box(css("#route-{ids[0]}")), tab.bounding_box(css("canvas")))
-  tab.point_at(css("canvas"), site.x + site.width / 2 - map.x, site.y + site.height / 2 - map.y)
+  ids = [trapped_creek, route_between(:reed, :lagoon)]
+  point_to_route(tab, ids[0])
   while tab.is_enabled("Show all") { tab.scroll_by(css("canvas"), 0, 1000) }
-  wait(500ms)
+  wait_for_drawing()
   expect ids.map(
     id => colors_around(tab, curves[id].point(0.35, 4), 0.5).any(color => color.r > 160)
   ) == [false, true]
@@ -180,8 +184,7 @@ test "the highlight goes to the route that a zoom by the wheel brings under the 
 
 test "a wall and a trap can be put on one creek, and each is removed by a click on it" {
   set_time_limit(2m)
-  tab = open_tab("/")
-  tab.click("Pause")
+  tab = open_paused()
   creek = curves[route_between(:frog, :swamp)]
   tab.click("Wall")
   tab.type("Height of the wall", "150")
@@ -204,12 +207,10 @@ test "a wall and a trap can be put on one creek, and each is removed by a click 
 
 test "the keyboard can work on a route, and is told why a job is refused" {
   set_time_limit(2m)
-  tab = open_tab("/")
-  tab.click("Trap")
-  tab.press_in("Trap: Moon Pond to Heron Pool", "enter")
+  tab = open_page()
+  use(tab, "Trap", moon_link)
   expect tab.has_text(css(".toast"), "There's no channel here yet.")
-  tab.click("Channel")
-  tab.press_in("Channel: Moon Pond to Heron Pool", "enter")
+  use(tab, "Channel", moon_link)
   expect tab.is_visible("65 loads of stone left")
 }
 
@@ -235,6 +236,7 @@ test "a finer weave is drawn closer" {
   for weave in ["50", "5"] {
     tab.type("Weave", weave)
     click_on(tab, site)
+    wait_for_drawing()
     strands.push(colors_around(tab, site, 0.8).sum(color => color.r))
   }
 
@@ -244,7 +246,7 @@ test "a finer weave is drawn closer" {
 test "this season's trails show by day, and fade once it's over" {
   set_time_limit(8m)
   tab = open_with_gpu()
-  mouth = curves[route_between(:lagoon, :sea)].point(0.45)
+  mouth = curves[lagoon_mouth].point(0.45)
 
   // By the end of the flood the young have all come in, so only their trails are left in the creek.
   skip(tab, 42s)
@@ -257,7 +259,7 @@ test "a basket shows its eels until it's emptied" {
   set_time_limit(8m)
   tab = open_with_gpu()
   tab.click("Pause")
-  basket = curves[route_between(:swamp, :lagoon)].point(trap_along + 0.03)
+  basket = curves[trapped_creek].point(trap_along + 0.03)
   expect colors_around(tab, basket, 0.7).any(is_silver)
 
   // In the rains it fills again at once, so this waits for the dry.

@@ -1,21 +1,15 @@
 // How the map and the panel share windows of different shapes.
 import shading { vec2 }
-import test_tabs { BoundingBox, BrowserTab, css, open_tab, role, wait }
-import ./life/shapes { basin_of, curves }
-import ./looking {
-  click_on, color_of, colors_around, encloses, is_chalk, is_water, open_with_gpu, pixel_of,
+import test_tabs { BoundingBox, BrowserTab, css, role }
+import ./life/shapes { basin_of }
+import ./looking { color_of, colors_around, encloses, is_chalk, is_water, pixel_of }
+import ./playing {
+  click_on, enter_on, moon_site, open_on_touch_screen, open_paused, open_with_gpu, resize, use,
+  wait_for_drawing,
 }
-import ./rules/places { Place, route_between }
+import ./rules/places { Place, lava_link, moon_link, route_between }
 
 with test_tabs
-
-fn open_at(width: Int, height: Int) -> BrowserTab {
-  tab = open_tab("/")
-  tab.set_frame_rate(4)
-  tab.resize(width, height)
-  wait(500ms)
-  tab
-}
 
 // A small map shrinks the warnings to nothing and keeps their text, so this goes by their size.
 fn is_warning_readable(tab: BrowserTab, warning: Str) -> Bool {
@@ -25,7 +19,7 @@ fn is_warning_readable(tab: BrowserTab, warning: Str) -> Bool {
 
 test "on an upright tablet the map is as wide as the window, and its warnings can be read" {
   set_time_limit(2m)
-  tab = open_at(768, 1024)
+  tab = open_paused(size: (768, 1024))
   expect is_warning_readable(tab, "Reed Pond will be cut off")
   expect tab.bounding_box(css("canvas")).width == 768
 }
@@ -33,26 +27,23 @@ test "on an upright tablet the map is as wide as the window, and its warnings ca
 test "a tablet that's turned upright shows every pond, and a click on a dotted line cuts it" {
   set_time_limit(8m)
   tab = open_with_gpu()
-  tab.resize(768, 1024)
-  wait(500ms)
+  resize(tab, 768, 1024)
   expect places.ponds.count(pond => colors_around(tab, basin_of(pond).center, 3).any(is_water))
     == 11
 
-  site = curves[route_between(:moon, :heron)].point(0.5)
-  expect colors_around(tab, site, 1).any(is_chalk) and not is_water(color_of(tab, site))
-  click_on(tab, site)
-  expect is_water(color_of(tab, site)) and tab.is_visible("65 loads of stone left")
+  expect colors_around(tab, moon_site, 1).any(is_chalk) and not is_water(color_of(tab, moon_site))
+  click_on(tab, moon_site)
+  wait_for_drawing()
+  expect is_water(color_of(tab, moon_site)) and tab.is_visible("65 loads of stone left")
 }
 
 test "in any upright window wider than a phone's, the wetland fills the width above the panel" {
   set_time_limit(8m)
-  tab = open_at(1366, 768)
-  tab.click("Pause")
+  tab = open_paused()
   for width in [761, 768, 800, 834, 912, 1024, 1200] {
     for percent in [100, 120, 133, 160, 200] {
       height = width * percent / 100
-      tab.resize(width, height)
-      wait(500ms)
+      resize(tab, width, height)
       (map, panel) = (tab.bounding_box(css("canvas")), tab.bounding_box(css(".panel")))
       expect map.width == F64(width) and panel.y >= map.y + map.height
 
@@ -70,7 +61,7 @@ test "in any upright window wider than a phone's, the wetland fills the width ab
 
 test "in a wide window the panel is beside the map" {
   set_time_limit(2m)
-  tab = open_at(each(1024, 1366), 768)
+  tab = open_paused(size: (each(1024, 1366), 768))
   (map, panel) = (tab.bounding_box(css("canvas")), tab.bounding_box(css(".panel")))
   expect panel.x == map.x + map.width and panel.y == map.y
   expect is_warning_readable(tab, "Reed Pond will be cut off")
@@ -78,20 +69,19 @@ test "in a wide window the panel is beside the map" {
 
 test "Sedge Hollow's warning isn't cut short by the edge of a tablet" {
   set_time_limit(2m)
-  tab = open_at(1024, 768)
-  tab.click("Wall")
-  tab.press_in("Wall: Sedge Hollow to Tea-tree Lagoon", "enter")
+  tab = open_paused(size: (1024, 768))
+  use(tab, "Wall", route_between(:sedge, :lagoon))
   expect is_warning_readable(tab, "Sedge Hollow will be cut off")
 }
 
 // Each pond's label is then as long as it can be.
 fn leave_every_pond_to_be_cut_off(tab: BrowserTab) {
   tab.type("Height of the bed", "100")
-  tab.press_in("Channel: Moon Pond to Heron Pool", "enter")
+  enter_on(tab, "Channel", moon_link)
   tab.click("Wall")
   tab.type("Height of the wall", "50")
-  for route in places.routes {
-    if route.creek is some(bed) and bed < 50 { tab.press_in("Wall: {route.title()}", "enter") }
+  for id, route in places.routes {
+    if route.creek is some(bed) and bed < 50 { enter_on(tab, "Wall", id) }
   }
 
   expect tab.texts(css(".marked")) == places.ponds.map(pond => "{pond.title} will be cut off")
@@ -99,13 +89,11 @@ fn leave_every_pond_to_be_cut_off(tab: BrowserTab) {
 
 test "from a phone to a wide screen, every pond's label is on the map, and clear of the others" {
   set_time_limit(8m)
-  tab = open_at(1366, 768)
-  tab.click("Pause")
+  tab = open_paused()
   leave_every_pond_to_be_cut_off(tab)
   for width in 320..=1400 by 45 {
     for height in [600, 768, 1280] {
-      tab.resize(width, height)
-      wait(500ms)
+      resize(tab, width, height)
       (map, labels) = (tab.bounding_box(css("canvas")), tab.bounding_boxes(css(".marked")))
       expect (width, height, labels.count(label => encloses(map, label))) == (width, height, 11)
       expect labels.all(label => labels.count(other => other.overlaps(label)) == 1)
@@ -123,21 +111,21 @@ fn is_key_in_view(tab: BrowserTab, width: Int, height: Int) -> Bool {
 test "a phone says what orange means, either way up, and a wide window leaves that to the labels" {
   set_time_limit(2m)
   (width, height) = each((390, 800), (667, 375), (1366, 768))
-  tab = open_at(width, height)
+  tab = open_paused(size: (width, height))
   expect is_key_in_view(tab, width, height) == (width < 1366)
   expect is_warning_readable(tab, "Reed Pond will be cut off") == (width == 1366)
 }
 
 test "the key goes when the labels get their words back, or no pond is marked" {
   set_time_limit(2m)
-  tab = open_at(390, 800)
+  tab = open_paused(size: (390, 800))
   tab.click("Zoom in")
   expect not tab.is_visible(orange_key)
   tab.click("Show all")
   for pond in [Place.reed, :lava, :spring, :moon, :duck] {
     expect tab.is_visible(orange_key)
-    exit = places.routes.first_where(route => route.from == pond) else panic("it has no route")
-    tab.press_in("Channel: {exit.title()}", "enter")
+    exit = places.routes.find_where(route => route.from == pond) else panic("it has no route")
+    enter_on(tab, "Channel", exit)
   }
 
   expect tab.count(css(".marked")) == 0 and not tab.is_visible(orange_key)
@@ -155,12 +143,10 @@ fn pond_boxes(tab: BrowserTab) -> List<BoundingBox> {
 
 test "in any window, either the labels or a key that covers nothing says what orange means" {
   set_time_limit(8m)
-  tab = open_at(1366, 768)
-  tab.click("Pause")
+  tab = open_paused()
   for width in [320, 390, 568, 611, 612, 667, 761, 844, 941, 942, 1200] {
     for height in [320, 375, 530, 600, 800] {
-      tab.resize(width, height)
-      wait(500ms)
+      resize(tab, width, height)
 
       // The key has to stay in view while the panel is scrolled.
       tab.scroll_by(css(".panel"), 0, if height == 375 or height == 800 { 2000 } else { -2000 })
@@ -183,7 +169,7 @@ fn are_labels_apart(tab: BrowserTab) -> Bool {
 test "a phone's labels are apart either way up, and held sideways it has the panel beside the map" {
   set_time_limit(2m)
   (width, height) = each((390, 800), (667, 375), (844, 390))
-  tab = open_at(width, height)
+  tab = open_paused(size: (width, height))
   expect are_labels_apart(tab)
   (map, panel) = (tab.bounding_box(css("canvas")), tab.bounding_box(css(".panel")))
   expect (panel.x == map.x + map.width and panel.y == map.y) == (width > height)
@@ -191,13 +177,11 @@ test "a phone's labels are apart either way up, and held sideways it has the pan
 
 test "in any short, wide window, the labels are apart and the panel has room beside the map" {
   set_time_limit(8m)
-  tab = open_at(1366, 768)
-  tab.click("Pause")
+  tab = open_paused()
   leave_every_pond_to_be_cut_off(tab)
   for width in [568, 600, 640, 667, 740, 760, 761, 844, 932] {
     for height in [320, 360, 375, 430, 560] {
-      tab.resize(width, height)
-      wait(500ms)
+      resize(tab, width, height)
       expect (width, height, are_labels_apart(tab)) == (width, height, true)
       (map, panel) = (tab.bounding_box(css("canvas")), tab.bounding_box(css(".panel")))
       expect tab.bounding_boxes(css(".labels li")).all(label => encloses(map, label))
@@ -216,15 +200,13 @@ fn is_in_window(tab: BrowserTab, target: Str, width: Int, height: Int) -> Bool {
 
 test "in any window, Tab reaches both commands for copies, clear of a warning that leaves the map be" {
   set_time_limit(8m)
-  tab = open_at(1366, 768)
-  tab.click("Pause")
+  tab = open_paused()
   sizes = [
     (320, 600), (390, 800), (568, 320), (667, 375), (761, 320), (932, 430), (768, 1024),
     (1024, 600), (1400, 900),
   ]
   for (width, height) in sizes {
-    tab.resize(width, height)
-    wait(500ms)
+    resize(tab, width, height)
     var maps = List<BoundingBox>()
     for is_full in [false, true] {
       tab.set_storage_full(is_full)
@@ -256,7 +238,7 @@ fn is_bar_clear(tab: BrowserTab) -> Bool {
 test "on a phone either way up, the whole top bar can be seen and tapped during the welcome" {
   set_time_limit(2m)
   (width, height) = each((390, 800), (667, 375))
-  tab = open_at(width, height)
+  tab = open_paused(size: (width, height))
   tab.reload()
   expect is_bar_clear(tab)
   for button in ["Play", "Fast", "Pause", role(:button, "Rains"), "Trails now"] {
@@ -277,18 +259,17 @@ test "on a phone either way up, the whole top bar can be seen and tapped during 
 
 test "in any window, three messages are in view and leave the top bar's buttons clear" {
   set_time_limit(8m)
-  tab = open_at(1366, 768)
-  tab.click("Pause")
+  tab = open_paused()
   for width in [320, 390, 480, 568, 667, 760, 761, 932, 1024, 1200, 1400] {
     for height in [320, 375, 600, 1024] {
       if width < 568 and height < 600 { continue }
       tab.resize(width, height)
-      for link in ["Moon Pond to Heron Pool", "Lava Pool to Reed Pond", "Frog Marsh to Reed Pond"] {
-        tab.press_in("Channel: {link}", "enter")
+      for link in [moon_link, lava_link, route_between(:frog, :reed)] {
+        enter_on(tab, "Channel", link)
         tab.press("ctrl+z")
       }
 
-      wait(500ms)
+      wait_for_drawing()
       expect (width, height, tab.count(css(".toast")), is_bar_clear(tab))
         == (width, height, 3, true)
       expect is_in_window(tab, css(".toasts"), width, height)
@@ -298,13 +279,10 @@ test "in any window, three messages are in view and leave the top bar's buttons 
 
 test "on a touch screen, Undo fits in Build, and stands well clear of the tools" {
   set_time_limit(4m)
-  tab = test_tabs.open_blank_tab()
-  tab.add_touch_screen()
-  tab.set_frame_rate(4)
-  tab.visit("/")
+  tab = open_on_touch_screen(320, 600)
   for (width, height) in [(320, 600), (390, 800), (568, 320), (667, 375), (768, 1024)] {
     tab.resize(width, height)
-    tab.press_in("Channel: Moon Pond to Heron Pool", "enter")
+    enter_on(tab, "Channel", moon_link)
     tab.focus("Undo")
     undo = tab.bounding_box("Undo")
     expect is_in_window(tab, "Undo", width, height)

@@ -1,42 +1,9 @@
 // Helpers for tests that look at the picture.
 import shading { Vec2 }
-import test_tabs { BoundingBox, BrowserTab, TestColor, css, open_blank_tab, wait }
+import test_tabs { BoundingBox, BrowserTab, TestColor, css }
 import ./draw/marks
 import ./life/shapes { basin_of, map_size }
 import ./rules/places { Place }
-
-pub fn open_with_gpu() -> BrowserTab {
-  tab = open_blank_tab()
-  tab.add_gpu()
-  tab.resize(1100, 700)
-  tab.set_frame_rate(4)
-  tab.visit("/")
-  wait(500ms)
-  tab
-}
-
-// The wetland is paused, and each size is a device of its own, with nothing kept.
-pub fn open_on_touch_screen(width: Int, height: Int) -> BrowserTab {
-  tab = open_blank_tab(browser: "{width} by {height}")
-  tab.add_touch_screen()
-  tab.resize(width, height)
-  tab.set_frame_rate(4)
-  tab.visit("/")
-  tab.tap("Pause")
-  wait(500ms)
-  tab
-}
-
-// Runs the world on at six times its pace without drawing, which is slow in a test. Then it pauses,
-// and draws two frames.
-pub fn skip(tab: BrowserTab, time: Duration) {
-  tab.set_gpu_drawing(false)
-  tab.click("Fast")
-  wait(time / 6)
-  tab.click("Pause")
-  tab.set_gpu_drawing(true)
-  wait(500ms)
-}
 
 // This is worked out apart from the page's own camera, so as to check it.
 pub fn pixel_of(tab: BrowserTab, at: Vec2) -> (F64, F64) {
@@ -69,20 +36,6 @@ pub fn is_ringed(tab: BrowserTab, pond: Place) -> Bool {
 
 pub fn ringed_ponds(tab: BrowserTab) -> List<Place> {
   places.ponds.filter(pond => is_ringed(tab, pond))
-}
-
-pub fn click_on(tab: BrowserTab, at: Vec2) {
-  (x, y) = pixel_of(tab, at)
-  tab.point_at(css("canvas"), x, y)
-  tab.pointer_down()
-  tab.pointer_up()
-  wait(500ms)
-}
-
-pub fn tap_on(tab: BrowserTab, at: Vec2) {
-  (x, y) = pixel_of(tab, at)
-  tab.finger_down(css("canvas"), x, y)
-  tab.finger_up()
 }
 
 pub fn encloses(outer: BoundingBox, inner: BoundingBox) -> Bool {

@@ -1,6 +1,9 @@
 import random
 import ../rules/eel { Eel }
-import ../rules/places { Place, RouteId, lagoon_mouth, route_between }
+import ../rules/places {
+  Place, RouteId, lagoon_mouth, lava_link, links_for_a_dry, moon_link, route_between, six_creeks,
+  swan_mouth,
+}
 import ../rules/trap { Weave }
 import ./world { on_day, with_eels, with_past_years, with_spawners }
 
@@ -74,15 +77,7 @@ test "at any pace and frame rate, watching meets no challenge, nor would a quart
 
 fn trapped_in_six_creeks(weave: Weave) -> World {
   var world = World.for_class()
-  creeks = [
-    route_between(:lagoon, :sea),
-    route_between(:swan, :sea),
-    route_between(:swamp, :lagoon),
-    route_between(:swamp, :swan),
-    route_between(:frog, :swamp),
-    route_between(:heron, :swan),
-  ]
-  for id in creeks { world.work(id, :trap(weave)) }
+  for id in six_creeks { world.work(id, :trap(weave)) }
   world
 }
 
@@ -156,10 +151,7 @@ fn walled_through_rains(ids: [RouteId]) -> World {
 
 test "a detour needs the lagoon walled off, and 200 silver eels out" {
   expect not Challenge.detour.is_met(walled_through_rains([]))
-  expect not Challenge.detour.is_met(walled_through_rains([
-    lagoon_mouth,
-    route_between(:swan, :sea),
-  ]))
+  expect not Challenge.detour.is_met(walled_through_rains([lagoon_mouth, swan_mouth]))
 
   world = walled_through_rains([lagoon_mouth])
   expect Challenge.detour.is_met(world)
@@ -172,7 +164,6 @@ test "a detour needs the lagoon walled off, and 200 silver eels out" {
 test "silver eels that leave by the lagoon after the Rains don't count toward a detour" {
   set_time_limit(120s)
   var world = World.for_class(), met = Set<Challenge>()
-  swan_mouth = route_between(:swan, :sea)
   while world.days < 350 { world.advance(frame_on_fast) }
   for id in [lagoon_mouth, swan_mouth] { world.work(id, :wall(200)) }
   while world.days < 360 + 78 { world.advance(frame_on_fast) }
@@ -272,21 +263,11 @@ fn Lesson.low_water_ticks(self) -> List<Challenge> {
   [Challenge.all_linked, :drought].filter(challenge => @met.has(challenge))
 }
 
-const moon_link = route_between(:moon, :heron)
-
-const five_links = [
-  route_between(:reed, :swamp),
-  route_between(:lava, :reed),
-  route_between(:spring, :swamp),
-  moon_link,
-  route_between(:duck, :swan),
-]
-
 test "links cut on the Ebb's last day count as the year ends, with or without a way to the sea" {
   set_time_limit(120s)
   var lesson = Lesson()
   lesson.play_until(269)
-  lesson.cut(five_links, 40)
+  lesson.cut(links_for_a_dry, 40)
   expect lesson.world.works.stone_left == 44
 
   is_walled = each(false, true)
@@ -302,7 +283,7 @@ test "links cut on the Dry's second day, or its last, only count for the year af
   set_time_limit(120s)
   var lesson = Lesson()
   lesson.play_until(each(271, 359))
-  lesson.cut(five_links, 40)
+  lesson.cut(links_for_a_dry, 40)
   lesson.play_until(719)
   expect lesson.low_water_ticks() == []
   lesson.play_until(720)
@@ -312,7 +293,7 @@ test "links cut on the Dry's second day, or its last, only count for the year af
 test "a wall that cuts a pond off for a day spoils the Dry, and one within a pause doesn't" {
   set_time_limit(120s)
   var lesson = Lesson()
-  lesson.cut(five_links, 40)
+  lesson.cut(links_for_a_dry, 40)
   lesson.play_until(280)
   lesson.world.work(moon_link, :wall(120))
 
@@ -328,7 +309,7 @@ test "a drought's links count if they're cut on the Ebb's last day, and not on t
   set_time_limit(120s)
   deep_links = [
     route_between(:sedge, :lagoon),
-    route_between(:lava, :reed),
+    lava_link,
     route_between(:frog, :swamp),
     route_between(:spring, :swamp),
     moon_link,
@@ -418,11 +399,11 @@ test "every challenge can be met with the stone that there is" {
   for id in links { world.work(id, :cut(10)) }
   for id in [0, 1, 4, 6, 14, 19] { world.work(id, :trap(47)) }
   world.advance(30)
-  world.work(route_between(:lagoon, :sea), :wall(200))
+  world.work(lagoon_mouth, :wall(200))
   world.advance(130)
   expect Challenge.detour.is_met(world)
 
-  world.work(route_between(:lagoon, :sea), :remove(:wall))
+  world.work(lagoon_mouth, :remove(:wall))
   met = met_in_six_years(edit world)
   expect Challenge.all.filter(challenge => not met.has(challenge)) == []
 }

@@ -3,7 +3,7 @@
 import bytes { Bytes }
 import shading { vec2 }
 import ../rules/eel { Course, Eel, Passage }
-import ../rules/places { route_between }
+import ../rules/places { lava_link, moon_link, trapped_creek }
 import ../rules/works { Channel }
 import ./challenges { Challenge }
 import ./lesson { signature }
@@ -107,10 +107,8 @@ pub type Forgery =
   | no_luck
   | name_too_long
 
-const creek = route_between(:swamp, :lagoon)
-const dry_land = route_between(:moon, :heron)
-
-// `saved` is the starting wetland, which has three eels in a 45 mm trap on the creek.
+// `saved` is the starting wetland, which has three eels in a 45 mm trap, and dry land on Moon
+// Pond's link.
 pub fn Forgery.of(self, saved: [u8]) -> List<u8> {
   altered(saved, (edit loose) => {
     if self == :name_too_long { loose.group = "e".repeat(31) } else { @alter(edit loose.world) }
@@ -122,11 +120,11 @@ fn Forgery.alter(self, edit world: LooseWorld) {
   in_pond = stock.swimming.find_where(eel => eel.course is :in_pond(_)) else panic("none is")
   in_channel = stock.swimming.find_where(eel => eel.course is :in_channel(_)) else panic("none is")
   match self {
-    :thin_eel_in_trap => stock.traps[creek].held[0].length = 600
+    :thin_eel_in_trap => stock.traps[trapped_creek].held[0].length = 600
     :eel_missing => _ = stock.swimming.pop()
-    :eel_in_two_places => stock.swimming.push(copy stock.traps[creek].held[0])
-    :eel_in_place_of_another => stock.swimming[0] = copy stock.traps[creek].held[0]
-    :trap_on_dry_land => stock.traps[dry_land] = LooseTrap { weave: 30, held: [] }
+    :eel_in_two_places => stock.swimming.push(copy stock.traps[trapped_creek].held[0])
+    :eel_in_place_of_another => stock.swimming[0] = copy stock.traps[trapped_creek].held[0]
+    :trap_on_dry_land => stock.traps[moon_link] = LooseTrap { weave: 30, held: [] }
     :one_load_too_many => world.works.stone_left += 1
     :one_load_too_few => world.works.stone_left -= 1
     :stone_overspent => {
@@ -135,11 +133,14 @@ fn Forgery.alter(self, edit world: LooseWorld) {
     }
     :trap_overfull => for _ in 0..22 {
       eel = stock.swimming.pop() else panic("none is swimming")
-      stock.traps[creek].held.push(Eel { ..stock.traps[creek].held[0], tag: eel.tag })
+      stock.traps[trapped_creek].held.push(Eel {
+        ..stock.traps[trapped_creek].held[0],
+        tag: eel.tag,
+      })
     }
     :trap_off_the_map => stock.traps[24] = LooseTrap { weave: 30, held: [] }
-    :weave_too_fine => stock.traps[creek].weave = 4
-    :eel_in_wrong_trap => stock.traps[creek].held[0].course = heading_for(:sea, 0, 0.6)
+    :weave_too_fine => stock.traps[trapped_creek].weave = 4
+    :eel_in_wrong_trap => stock.traps[trapped_creek].held[0].course = heading_for(:sea, 0, 0.6)
     :tag_never_given => stock.swimming[0].tag = stock.entered
     :eel_never_arrived => {
       stock.swimming.push(Eel { ..stock.swimming[0], tag: stock.entered })
@@ -151,15 +152,16 @@ fn Forgery.alter(self, edit world: LooseWorld) {
       stock.swimming[in_pond].course = :in_pond(:sea)
       stock.swimming[in_pond].at = shapes.basin_of(:sea).center
     }
-    :eel_off_its_route => stock.swimming[in_channel].course = heading_for(:moon, creek, 0.5)
-    :eel_past_the_end => stock.swimming[in_channel].course = heading_for(:lagoon, creek, 1e30)
+    :eel_off_its_route => stock.swimming[in_channel].course = heading_for(:moon, trapped_creek, 0.5)
+    :eel_past_the_end =>
+      stock.swimming[in_channel].course = heading_for(:lagoon, trapped_creek, 1e30)
     :eel_nowhere => stock.swimming[in_channel].at = vec2(3e38, 0)
     :heading_is_nan => stock.swimming[0].heading = vec2(F32(-1).sqrt(), 0)
     :quirk_too_large => stock.swimming[0].quirk = 2
     :route_missing => _ = world.works.channels.pop()
-    :creek_filled_in => world.works.channels[route_between(:lava, :reed)].bed = none
-    :wall_on_dry_land => world.works.channels[dry_land].wall = 100
-    :closed_exit_is_open => world.waterways.waters[Int(places.Place.moon)].exits.push(dry_land)
+    :creek_filled_in => world.works.channels[lava_link].bed = none
+    :wall_on_dry_land => world.works.channels[moon_link].wall = 100
+    :closed_exit_is_open => world.waterways.waters[Int(places.Place.moon)].exits.push(moon_link)
     :pond_count_negative => world.waterways.waters[1].eels = -1
     :trail_missing => _ = world.traffic.by_season[2].pop()
     :trail_too_busy => world.traffic.by_season[0][0].down = Int.max_value()

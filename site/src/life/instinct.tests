@@ -1,6 +1,6 @@
 import random
 import ../rules/eel { Eel }
-import ../rules/places { route_between }
+import ../rules/places { lagoon_mouth }
 import ../rules/works { Works }
 
 fn choices(stage: Stage, season: Season, pond: Place, waterways: Waterways) -> List<Place> {
@@ -19,7 +19,7 @@ test "a silver eel takes the shortest open way to the sea, which a wall can chan
   expect choices(:silver, :rains, :swan, Waterways(works, 60, [])) == [:swamp]
   expect choices(:silver, :rains, :swan, Waterways(works, 70, [])) == [:sea]
   expect choices(:silver, :rains, :swamp, Waterways(works, 70, [])) == [:lagoon, :swan]
-  works.build_wall(route_between(:lagoon, :sea), 100)
+  works.build_wall(lagoon_mouth, 100)
   expect choices(:silver, :rains, :swamp, Waterways(works, 70, [])) == [:swan]
   expect choices(:silver, :rains, :swamp, Waterways(works, 60, [])) == []
 }

@@ -55,7 +55,7 @@ test "a reload in each year changes nothing in the yearbook or the ticks" {
   expect world.past_years == expected.past_years and world.challenges_met == expected.challenges_met
 }
 
-fn starting_copy() -> List<u8> { Lesson { world: World.for_class() }.to_bytes() }
+pub fn starting_copy() -> List<u8> { Lesson { world: World.for_class() }.to_bytes() }
 
 // The digests are of copies that the page wrote before it had Undo.
 test "a copy from before Undo opens, and goes on as it did then" {

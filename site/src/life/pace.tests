@@ -1,9 +1,9 @@
 // The pace and the frame rate have no say in what happens.
 import random { Rng }
-import ../rules/places { lagoon_mouth, route_between }
+import ../rules/eel { Eel }
+import ../rules/places { lagoon_mouth, moon_link, route_between }
 import ./challenges { Challenge }
 import ./world { World, are_alike, on_day, with_more_eels }
-import ../rules/eel { Eel }
 
 pub type Frames = play_at_60 | fast_at_60 | play_at_30 | uneven_with_pauses | fast_at_4
 
@@ -19,7 +19,7 @@ pub fn Frames.next(self, edit rng: Rng) -> F32 {
 
 pub fn with_plan(take world: World) -> World {
   world.work(lagoon_mouth, :trap(45))
-  world.work(route_between(:moon, :heron), :cut(40))
+  world.work(moon_link, :cut(40))
   world
 }
 
@@ -57,7 +57,7 @@ test "a year takes two minutes, in frames of any length" {
 // The hundred silver eels are all there for one day's count, and then begin to leave for the sea.
 test "a challenge whose moment passes within one frame is still ticked" {
   var world = on_day(359)
-  world.work(route_between(:moon, :heron), :cut(0))
+  world.work(moon_link, :cut(0))
   world.work(route_between(:heron, :swan), :cut(0))
   world = with_more_eels(world, List.filled(100, Eel {
     length: 900,

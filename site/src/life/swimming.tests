@@ -1,7 +1,7 @@
-import ../rules/places { route_between }
+import ../rules/places { trapped_creek }
 import ./world { step_seconds }
 
-const creek = route_between(:swamp, :lagoon)
+const creek = trapped_creek
 
 // Swims an eel until it reaches a pond, in a creek that closes after this many steps.
 fn journey(toward: Place, open_steps: Int) -> (List<Landmark>, Place) {

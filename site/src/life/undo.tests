@@ -1,13 +1,10 @@
 import random
 import ../rules/eel { Eel }
-import ../rules/places { lagoon_mouth, route_between, route_count }
+import ../rules/places { lagoon_mouth, moon_link, route_between, route_count, trapped_creek }
 import ../rules/works { Channel }
 import ./audit { any_job }
 import ./soundness { is_sound }
 import ./world { are_alike }
-
-const moon_link = route_between(:moon, :heron)
-const trapped = route_between(:swamp, :lagoon)
 
 data Group { world: World, last: LastJob? = none }
 
@@ -34,8 +31,8 @@ test "a job that's refused, or changes nothing, isn't the last job" {
   (id, job) = each(
     (route_between(:lava, :frog), Job.trap(40)),
     (moon_link, Job.cut(40)),
-    (trapped, Job.trap(45)),
-    (trapped, Job.remove(:wall)),
+    (trapped_creek, Job.trap(45)),
+    (trapped_creek, Job.remove(:wall)),
     (route_between(:spring, :heron), Job.wall(90)),
   )
   group.work(id, job) catch _ {}
@@ -44,13 +41,13 @@ test "a job that's refused, or changes nothing, isn't the last job" {
 
 test "a trap that's removed or rewoven is put back with its eels, in their order" {
   var group = Group()
-  group.work(trapped, each(Job.remove(:trap), Job.trap(50), Job.remove(:channel)))
-  expect catch_in(group.world, trapped).size < 3
+  group.work(trapped_creek, each(Job.remove(:trap), Job.trap(50), Job.remove(:channel)))
+  expect catch_in(group.world, trapped_creek).size < 3
 
   // This frame is too short for a step.
   group.world.advance(each(0, 0.01))
-  expect group.undo() == trapped and are_alike(group.world, World.for_class())
-  expect catch_in(group.world, trapped).size == 3
+  expect group.undo() == trapped_creek and are_alike(group.world, World.for_class())
+  expect catch_in(group.world, trapped_creek).size == 3
 }
 
 test "whatever slips are made and undone before time moves, the years go as they would have" {
@@ -77,25 +74,25 @@ test "whatever slips are made and undone before time moves, the years go as they
 
 test "a trap's eels are put back from wherever they've swum, unless they've left or been caught" {
   var group = Group()
-  freed = tags_in(group.world, trapped)
+  freed = tags_in(group.world, trapped_creek)
   (seconds, is_mouth_trapped, returned) = each((1.0, false, 3), (20.0, false, 0), (20.0, true, 0))
   if is_mouth_trapped { group.work(lagoon_mouth, :trap(20)) }
-  group.work(trapped, :remove(:trap))
+  group.work(trapped_creek, :remove(:trap))
   group.world.advance(F32(seconds))
   before = copy group.world
-  expect group.undo() == trapped and is_sound(group.world)
-  expect tags_in(group.world, trapped) == freed[..returned]
+  expect group.undo() == trapped_creek and is_sound(group.world)
+  expect tags_in(group.world, trapped_creek) == freed[..returned]
   expect catch_in(group.world, lagoon_mouth) == catch_in(before, lagoon_mouth)
 }
 
 test "undoing a wall leaves the trap beside it with all that it has caught since" {
   var group = Group()
-  group.work(trapped, :wall(20))
-  earlier = tags_in(group.world, trapped)
+  group.work(trapped_creek, :wall(20))
+  earlier = tags_in(group.world, trapped_creek)
   group.world.advance(1)
-  held = catch_in(group.world, trapped)
+  held = catch_in(group.world, trapped_creek)
   expect held.any(eel => not earlier.has(eel.tag))
-  expect group.undo() == trapped and catch_in(group.world, trapped) == held
+  expect group.undo() == trapped_creek and catch_in(group.world, trapped_creek) == held
 }
 
 type Outcome = kept | slipped_out | returned | returned_from_pond | out_of_reach
@@ -183,7 +180,7 @@ test "a job that builds nothing, partway through a day of the Flood, changes no 
   var group = Group()
   group.world.advance(each(26.875, 28.25))
   (id, job) = each(
-    (trapped, Job.trap(45)),
+    (trapped_creek, Job.trap(45)),
     (route_between(:reed, :lagoon), Job.cut(70)),
     (route_between(:spring, :heron), Job.wall(90)),
   )

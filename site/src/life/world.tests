@@ -1,6 +1,6 @@
 import ../draw/relief
 import ../rules/eel { Course, Eel }
-import ../rules/places { routes }
+import ../rules/places { lava_link, moon_link, routes }
 
 const year_seconds = F32(year_days / days_a_second)
 
@@ -74,7 +74,7 @@ test "eels keep to the water as it falls to its lowest, in a drought" {
   set_time_limit(120s)
   var world = World(1)
   basins = places.ponds.map(shapes.basin_of)
-  world.work(route_between(:moon, :heron), :cut(20))
+  world.work(moon_link, :cut(20))
   world.advance(year_seconds * 3.5)
   for _ in 0..6 {
     world.advance(year_seconds / 12 - 0.1)
@@ -153,14 +153,14 @@ test "no eel passes a wall that the water never tops" {
 
 test "a new channel lets eels into an empty pond" {
   var world = World(1)
-  world.work(route_between(:moon, :heron), :cut(100))
+  world.work(moon_link, :cut(100))
   world.advance(year_seconds)
   expect world.waterways.at(:moon).eels > 50
 }
 
 test "a trap needs a channel, and goes when that's filled in" {
   var world = World(1)
-  id = route_between(:moon, :heron)
+  id = moon_link
   expect world.work(id, :trap(30)) fails works.Refusal.no_channel
   for job in [Job.cut(50), :trap(30), :remove(:channel)] { world.work(id, job) }
   expect jobs.pieces_on(id, world.works, world.stock).is_empty()
@@ -169,7 +169,6 @@ test "a trap needs a channel, and goes when that's filled in" {
 test "on every day of a year, a trap is set at the lagoon's mouth and Moon Pond's channel is cut" {
   set_time_limit(120s)
   var world = World.for_class()
-  moon_link = route_between(:moon, :heron)
   while world.days < 360 + 90 {
     var worked = copy world
     worked.work(lagoon_mouth, :trap(30))
@@ -183,10 +182,10 @@ test "on every day of a year, a trap is set at the lagoon's mouth and Moon Pond'
 test "the trails lead to the sea in the rains and inland in the flood, and begin afresh each year" {
   var world = World(1)
   world.advance(year_seconds - 1)
-  mouth = route_between(:lagoon, :sea)
+  mouth = lagoon_mouth
   (rains, flood) = (world.traffic.during(:rains)[mouth], world.traffic.during(:flood)[mouth])
   expect rains.down > 100 and rains.up == 0 and flood.up > 3 * flood.down
-  expect world.traffic.during(:dry)[route_between(:lava, :reed)] == traffic.Crossings {}
+  expect world.traffic.during(:dry)[lava_link] == traffic.Crossings {}
 
   world.advance(1.2)
   expect world.traffic.during(:rains)[mouth].down == 0

@@ -1,5 +1,6 @@
 import test_tabs { BrowserTab, css }
-import ../looking { encloses, open_on_touch_screen }
+import ../looking { encloses }
+import ../playing { open_on_touch_screen }
 
 with test_tabs
 

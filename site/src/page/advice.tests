@@ -1,7 +1,7 @@
 import shading { vec2 }
-import test_tabs { css }
-import ../rules/places { route_between }
-import ./keeping { has_loads, open_on_laptop, toasts_in, use }
+import test_tabs
+import ../playing { caption, has_loads, open_paused, toasts_in, use }
+import ../rules/places { lagoon_mouth, lava_link, moon_link, route_between, swan_mouth }
 
 test "each route can be picked by its middle, and each pond by its center" {
   for id in 0..route_count {
@@ -14,7 +14,7 @@ test "each route can be picked by its middle, and each pond by its center" {
 
 test "the advice gives a route's heights, and a job's cost or the reason against it" {
   world = World.for_class()
-  (walled, land) = (route_between(:spring, :heron), route_between(:moon, :heron))
+  (walled, land) = (route_between(:spring, :heron), moon_link)
   expect about_route(world, walled) == "Bed at 30 cm, wall up to 90 cm, open now."
   expect about_job(world, land, :cut(40), "Click")
     == "Click to cut it to 40 cm, which leaves 65 loads of stone."
@@ -32,26 +32,24 @@ test "a sill that's level with the water counts as open" {
 
 test "a pond has a way to the sea until both mouths are walled" with test_tabs {
   set_time_limit(2m)
-  tab = open_on_laptop()
+  tab = open_paused()
   tab.click("Wall")
   tab.type("Height of the wall", "200")
-  use(tab, "Wall", "Tea-tree Lagoon to the sea")
+  use(tab, "Wall", lagoon_mouth)
   tab.focus("Look at Great Swamp")
-  expect tab.texts(css(".hint")).join("").ends_with("The way to the sea is open.")
+  expect caption(tab).ends_with("The way to the sea is open.")
 
-  use(tab, "Wall", "Swan Reach to the sea")
+  use(tab, "Wall", swan_mouth)
   tab.focus("Look at Great Swamp")
   expect has_loads(tab, 48)
-  expect tab.texts(css(".hint"))
-    .join("")
-    .ends_with("It's linked to another pond, but not to the sea.")
+  expect caption(tab).ends_with("It's linked to another pond, but not to the sea.")
 }
 
 test "the page says why a job is refused, and Undo passes over it" with test_tabs {
   set_time_limit(2m)
-  tab = open_on_laptop()
+  tab = open_paused()
   tab.type("Height of the bed", "140")
-  for tool in ["Channel", "Wall"] { use(tab, tool, "Lava Pool to Reed Pond") }
+  for tool in ["Channel", "Wall"] { use(tab, tool, lava_link) }
   expect toasts_in(tab) == [
     "A wall has to stand higher than the bed.",
     "This creek is already lower than that. To raise it, build a wall.",
@@ -60,17 +58,16 @@ test "the page says why a job is refused, and Undo passes over it" with test_tab
 
   tab.click("Channel")
   tab.type("Height of the bed", "0")
-  for route in [
-    "Sedge Hollow to the sea",
-    "Duck Hole to the sea",
-    "Moon Pond to Heron Pool",
-    "Moon Pond to Spring Pond",
-  ] {
-    use(tab, "Channel", route)
-  }
+  ids = [
+    route_between(:sedge, :sea),
+    route_between(:duck, :sea),
+    moon_link,
+    route_between(:moon, :spring),
+  ]
+  for id in ids { use(tab, "Channel", id) }
 
   expect tab.is_visible("1 load of stone left")
-  use(tab, "Channel", "Heron Pool to Duck Hole")
+  use(tab, "Channel", route_between(:heron, :duck))
   expect toasts_in(tab).first() == "There isn't enough stone. Remove something to get some back."
   tab.click("Undo")
   expect toasts_in(tab).first() == "Undid the last job on Moon Pond to Spring Pond."

@@ -1,10 +1,9 @@
-import test_tabs { css, open_tab, wait }
+import test_tabs { css, wait }
+import ../playing { open_paused }
 
 test "time can be paused and hurried, and the almanac follows it" with test_tabs {
   set_time_limit(4m)
-  tab = open_tab("/")
-  tab.set_frame_rate(4)
-  tab.click("Pause")
+  tab = open_paused()
   wait(20s)
   expect tab.texts(css(".almanac header > *")) == ["Year 1 · Rains", "An ordinary year"]
   expect tab.is_visible("The water is at 131 cm. Low water will be 45 cm.")

@@ -1,4 +1,5 @@
-import test_tabs { css, open_tab, wait }
+import test_tabs { css, wait }
+import ../playing { open_page }
 
 fn number_in(text: Str) -> Int {
   text.cut(' ').0.replace(",", "").to_int() else panic("no number")
@@ -7,8 +8,7 @@ fn number_in(text: Str) -> Int {
 test "the eels that are swimming, caught and gone to sea add up to those that entered"
     with test_tabs {
   set_time_limit(4m)
-  tab = open_tab("/")
-  tab.set_frame_rate(4)
+  tab = open_page()
   wait(35s)
 
   // The ponds began with 2,475, and 720 young have come in since.

@@ -1,28 +1,17 @@
 import random
-import test_tabs { BrowserTab, TestFile, css, role, wait }
+import test_tabs { BrowserTab, css, role, wait }
 import ../life/forgery { Forgery, aged }
+import ../life/lesson { starting_copy }
 import ../life/pace { with_plan }
-import ../life/shapes { curves }
 import ../life/world { World, are_alike }
-import ../looking { tap_on }
-import ./keeping {
-  all_numbers, has_loads, is_paused, kept_lesson, open_paused, run_fast, toasts_in, use, warning,
+import ../playing {
+  all_numbers, choose_file, clear_wetland, has_loads, is_paused, kept_lesson, moon_site, name_field,
+  not_kept_warning, open_and_accept, open_paused, run_fast, save_copy, tap_on, toasts_in, use,
   yearbook_cells,
 }
-import ../rules/places
+import ../rules/places { lagoon_mouth, lava_link, moon_link }
 
 with test_tabs
-
-pub const name_field = css("dialog input")
-
-pub fn save_copy(tab: BrowserTab, name: Str) -> TestFile {
-  count = tab.downloads().size
-  tab.click("Save a copy")
-  tab.type(name_field, name)
-  tab.press("enter")
-  [file] = tab.downloads()[count..] else panic("there should be one more download")
-  file
-}
 
 fn name_in_yearbook(tab: BrowserTab) -> List<Text> {
   tab.click("Yearbook")
@@ -57,8 +46,7 @@ test "the last name is kept, shown and offered, until the class starts again" {
   expect tab.value(name_field) == "(Blue Herons!)"
   tab.press("escape")
 
-  tab.click("Start again")
-  tab.click("Clear the wetland")
+  clear_wetland(tab)
   expect name_in_yearbook(tab) == [] and kept_lesson(tab).group == ""
 }
 
@@ -77,37 +65,27 @@ test "a copy can be saved while the browser stores nothing" {
   set_time_limit(2m)
   tab = open_paused()
   tab.set_storage_full(true)
-  use(tab, "Channel", "Moon Pond to Heron Pool")
+  use(tab, "Channel", moon_link)
   lesson = Lesson.from_bytes(save_copy(tab, "Swans").body) else panic("it's no copy")
-  expect lesson.world.works.stone_left == 65 and lesson.group == "Swans" and tab.is_visible(warning)
+  expect lesson.world.works.stone_left == 65
+    and lesson.group == "Swans"
+    and tab.is_visible(not_kept_warning)
 }
 
 const question = "Replace this wetland?"
 const refusal = "That file isn't a saved wetland."
 
-pub fn choose(tab: BrowserTab, contents: [u8]) {
-  tab.add_file("chosen.eels", "application/octet-stream", contents)
-  tab.type(css("input[type=file]"), "chosen.eels")
-}
-
-pub fn open_and_accept(tab: BrowserTab, contents: [u8]) {
-  choose(tab, contents)
-  tab.click("Replace")
-}
-
-pub fn starting_copy() -> List<u8> { Lesson { world: World.for_class() }.to_bytes() }
-
 test "in another browser, a copy that's cancelled changes nothing, and one that's accepted is kept" {
   set_time_limit(8m)
   tab = open_paused()
-  use(tab, "Channel", "Moon Pond to Heron Pool")
+  use(tab, "Channel", moon_link)
   run_fast(tab, 40s)
   (file, numbers) = (save_copy(tab, "(Blue Herons!)"), all_numbers(tab))
 
   other = open_paused(browser: "teacher's")
-  use(other, "Channel", "Lava Pool to Reed Pond")
+  use(other, "Channel", lava_link)
   before = kept_lesson(other).to_bytes()
-  choose(other, file.body)
+  choose_file(other, file.body)
   expect other.is_visible(question)
   other.click("Cancel")
   expect other.is_visible("Year 1 · Rains") and has_loads(other, 72)
@@ -127,20 +105,20 @@ test "in another browser, a copy that's cancelled changes nothing, and one that'
 test "a file that isn't a copy, is cut short or breaks a rule is refused, with no question" {
   set_time_limit(8m)
   tab = open_paused()
-  use(tab, "Channel", "Moon Pond to Heron Pool")
+  use(tab, "Channel", moon_link)
   (good, before) = (starting_copy(), kept_lesson(tab).to_bytes())
   picture: List<u8> = [0x89, 'P', 'N', 'G', 13, 10, 26, 10] + random.new(1).bytes(5000)
   files = [List<u8>(), picture, good[..good.size / 2].list()]
     + Forgery.all.map(forgery => forgery.of(good))
   for index, file in files {
-    choose(tab, file)
+    choose_file(tab, file)
     expect (index, toasts_in(tab), tab.is_visible(question)) == (index, [refusal], false)
     tab.click(css(".toast button"))
   }
 
   tab.click("Pause")
   expect has_loads(tab, 65) and kept_lesson(tab).to_bytes() == before
-  choose(tab, good)
+  choose_file(tab, good)
   expect tab.is_visible(question) and toasts_in(tab) == []
 }
 
@@ -149,10 +127,10 @@ test "a copy ends a finger's choice, and the trails of a season that it hasn't h
   tab = open_paused()
   run_fast(tab, 9s)
   tab.click(role(:button, "Ebb"))
-  tap_on(tab, curves[places.route_between(:moon, :heron)].point(0.5))
+  tap_on(tab, moon_site)
   for answer in ["Cancel", "Replace"] {
     expect tab.has_text(css(".hint"), "Tap again")
-    choose(tab, starting_copy())
+    choose_file(tab, starting_copy())
     tab.tap(answer)
   }
 
@@ -163,9 +141,9 @@ test "a copy ends a finger's choice, and the trails of a season that it hasn't h
 test "a copy that's opened in an older tab leaves the newer tab's wetland alone" {
   set_time_limit(2m)
   (first, second) = (open_paused(), open_paused())
-  use(second, "Channel", "Moon Pond to Heron Pool")
+  use(second, "Channel", moon_link)
   open_and_accept(first, starting_copy())
-  expect first.is_visible(warning) and kept_lesson(second).world.works.stone_left == 65
+  expect first.is_visible(not_kept_warning) and kept_lesson(second).world.works.stone_left == 65
 }
 
 test "a wetland of over 100 years opens, with all of its yearbook" {
@@ -208,8 +186,8 @@ test "the same copy and the same plan give the same four years, however the page
   open_and_accept(tab, starting_copy())
   tab.click("Trap")
   tab.type("Weave", "45")
-  use(tab, "Trap", "Tea-tree Lagoon to the sea")
-  use(tab, "Channel", "Moon Pond to Heron Pool")
+  use(tab, "Trap", lagoon_mouth)
+  use(tab, "Channel", moon_link)
   Run.all[each(0..4)].until_year_5(tab)
 
   var expected = with_plan(World.for_class())

@@ -1,30 +1,33 @@
 // What holds for every dialog, as it opens and just after it has closed.
 import test_tabs { BrowserTab, css, wait }
 import ../life/forgery { aged }
+import ../life/lesson { starting_copy }
 import ../life/shapes { curves }
-import ../looking { click_on, encloses, open_on_touch_screen, pixel_of, tap_on }
-import ../rules/places { route_between }
-import ./copies { choose, open_and_accept, save_copy, starting_copy }
-import ./keeping { has_loads, open_on_laptop, use }
+import ../looking { encloses }
+import ../playing {
+  choose_file, click_here, click_on, enter_on, has_loads, moon_site, open_and_accept,
+  open_on_touch_screen, open_paused, point_to, save_copy, tap_on, use,
+}
+import ../rules/places { moon_link, route_between }
 
 with test_tabs
 
-const duck_site = curves[route_between(:heron, :duck)].point(0.5)
+const duck_link = route_between(:heron, :duck)
+const duck_site = curves[duck_link].point(0.5)
 
 // The second click goes to whatever is at that spot by then.
 fn click_twice(tab: BrowserTab, button: Str) {
   tab.hover(button)
   for _ in 0..2 {
-    tab.pointer_down()
-    tab.pointer_up()
+    click_here(tab)
     wait(150ms)
   }
 }
 
 test "a double click on Save saves one copy, builds nothing, and leaves the last job to undo" {
   set_time_limit(2m)
-  tab = open_on_laptop()
-  use(tab, "Channel", "Moon Pond to Heron Pool")
+  tab = open_paused()
+  use(tab, "Channel", moon_link)
   tab.click("Save a copy")
   click_twice(tab, "Save")
   expect tab.downloads().size == 1 and has_loads(tab, 65)
@@ -38,10 +41,10 @@ test "a double click on Save saves one copy, builds nothing, and leaves the last
 
 test "a double click on Replace, Clear the wetland or Close builds nothing, and a later click does" {
   set_time_limit(2m)
-  tab = open_on_laptop()
+  tab = open_paused()
   button = each("Replace", "Clear the wetland", "Close")
   match button {
-    "Replace" => choose(tab, starting_copy())
+    "Replace" => choose_file(tab, starting_copy())
     "Close" => tab.click("About")
     else => tab.click("Start again")
   }
@@ -68,7 +71,7 @@ const closings: List<(Str, Str)> = [
 fn open_and_close(tab: BrowserTab, opener: Str, closer: Str) {
   match opener {
     "file chooser" => {}
-    "Open a copy" => choose(tab, starting_copy())
+    "Open a copy" => choose_file(tab, starting_copy())
     else => tab.click(opener)
   }
 
@@ -76,12 +79,11 @@ fn open_and_close(tab: BrowserTab, opener: Str, closer: Str) {
   wait(1s)
   match closer {
     "escape" | "enter" => tab.press(closer)
-    "wrong file" => choose(tab, "not a copy")
+    "wrong file" => choose_file(tab, "not a copy")
     "no file" => tab.fire_event(css(".row:has(input[type=file])"), "cancel")
     "outside" => {
       tab.point_at(css("dialog[open]"), -10, 10)
-      tab.pointer_down()
-      tab.pointer_up()
+      click_here(tab)
     }
     else => tab.click(closer)
   }
@@ -99,32 +101,25 @@ table Press    | loads: Int {
 
 fn Press.make(self, tab: BrowserTab) {
   match self {
-    :click_on_map => {
-      (x, y) = pixel_of(tab, duck_site)
-      tab.point_at(css("canvas"), x, y)
-      tab.pointer_down()
-      tab.pointer_up()
-    }
+    :click_on_map => click_on(tab, duck_site)
     :taps_on_map => for _ in 0..2 { tap_on(tab, duck_site) }
     :click_undo => tab.click("Undo")
     :tap_undo => tab.tap("Undo")
   }
 }
 
-const cut_moon_link = "Channel: Moon Pond to Heron Pool"
-
 test "for just half a second after any dialog closes, in any way, only the keyboard changes a route" {
   set_time_limit(8m)
-  tab = open_on_laptop()
+  tab = open_paused()
   for index, (opener, closer) in closings {
     open_and_close(tab, opener, closer)
-    Press.click_on_map.make(tab)
+    click_on(tab, duck_site)
     expect (opener, closer, has_loads(tab, 81)) == (opener, closer, true)
 
-    tab.press_in(cut_moon_link, "enter")
+    enter_on(tab, "Channel", moon_link)
     tab.press_in("Undo", ["enter", "space", "ctrl+z"][index % 3])
     expect has_loads(tab, 81)
-    tab.press_in(cut_moon_link, "enter")
+    enter_on(tab, "Channel", moon_link)
 
     wait(490ms)
     for press in Press.all {
@@ -138,22 +133,18 @@ test "for just half a second after any dialog closes, in any way, only the keybo
     expect (opener, closer, press, has_loads(tab, press.loads)) == (opener, closer, press, true)
 
     tab.click("Remove")
-    for route in ["Moon Pond to Heron Pool", "Heron Pool to Duck Hole"] {
-      tab.press_in("Remove: {route}", "enter")
-    }
-
+    for id in [moon_link, duck_link] { enter_on(tab, "Remove", id) }
     tab.click("Channel")
   }
 }
 
 test "a press that begins just after a dialog closes changes nothing, however long it's held" {
   set_time_limit(2m)
-  tab = open_on_laptop()
-  tab.press_in(cut_moon_link, "enter")
-  (x, y) = pixel_of(tab, duck_site)
+  tab = open_paused()
+  enter_on(tab, "Channel", moon_link)
   for is_on_map in [true, false] {
     open_and_close(tab, "About", "Close")
-    if is_on_map { tab.point_at(css("canvas"), x, y) } else { tab.hover("Undo") }
+    if is_on_map { point_to(tab, duck_site) } else { tab.hover("Undo") }
     tab.pointer_down()
     wait(1s)
     tab.pointer_up()
@@ -163,8 +154,7 @@ test "a press that begins just after a dialog closes changes nothing, however lo
 
 test "a second tap that comes just after a dialog closes leaves the choice for a later one" {
   set_time_limit(2m)
-  tab = open_on_laptop()
-  moon_site = curves[route_between(:moon, :heron)].point(0.5)
+  tab = open_paused()
   open_and_close(tab, "About", "Close")
   for _ in 0..2 {
     wait(100ms)
@@ -189,7 +179,7 @@ test "in any window, every dialog opens with all of its heading in view" {
     open_and_accept(tab, aged(starting_copy(), 28))
     _ = save_copy(tab, "W".repeat(30))
     for opener in ["Yearbook", "About", "Start again", "Save a copy", "Open a copy"] {
-      if opener == "Open a copy" { choose(tab, starting_copy()) } else { tab.tap(opener) }
+      if opener == "Open a copy" { choose_file(tab, starting_copy()) } else { tab.tap(opener) }
       wait(500ms)
       heading = tab.bounding_box(css("dialog[open] h2"))
       if not [css("dialog[open]"), css("main")].all(

@@ -1,29 +1,27 @@
-import test_tabs { open_tab, wait }
-import ./keeping { kept_lesson, open_on_laptop, use }
+import test_tabs { wait }
+import ../playing { clear_wetland, enter_on, kept_lesson, open_page, open_paused, use }
+import ../rules/places { moon_link, trapped_creek }
 
 with test_tabs
 
 test "the browser asks before a reload just when there's a student's work that isn't being saved" {
   set_time_limit(4m)
-  tab = open_tab("/")
-  tab.set_frame_rate(4)
+  tab = open_page()
   tab.set_storage_full(true)
 
   // This job is refused, since the route is dry land.
   tab.click("Pause")
-  tab.click("Trap")
-  tab.press_in("Trap: Moon Pond to Heron Pool", "enter")
+  use(tab, "Trap", moon_link)
   tab.reload()
   expect tab.browser_messages() == []
 
-  tab.press_in("Channel: Moon Pond to Heron Pool", "enter")
-  tab.click("Start again")
-  tab.click("Clear the wetland")
+  enter_on(tab, "Channel", moon_link)
+  clear_wetland(tab)
   tab.reload()
   expect tab.browser_messages() == []
 
   tab.set_storage_full(false)
-  tab.press_in("Channel: Moon Pond to Heron Pool", "enter")
+  enter_on(tab, "Channel", moon_link)
   tab.reload()
   expect tab.browser_messages() == []
 
@@ -37,11 +35,11 @@ test "the browser asks before a reload just when there's a student's work that i
 
 test "a job that changes nothing leaves nothing to undo, but the browser still asks before a reload" {
   set_time_limit(2m)
-  tab = open_on_laptop()
+  tab = open_paused()
   tab.set_storage_full(true)
   tab.click("Trap")
   tab.type("Weave", "45")
-  use(tab, "Trap", "Great Swamp to Tea-tree Lagoon")
+  use(tab, "Trap", trapped_creek)
   expect tab.is_disabled("Undo")
   tab.reload()
   expect tab.browser_messages() == ["Leave site?"]
@@ -49,7 +47,7 @@ test "a job that changes nothing leaves nothing to undo, but the browser still a
 
 test "a frame passes a quarter of a second at most, however long it took" {
   set_time_limit(2m)
-  tab = open_on_laptop()
+  tab = open_paused()
   tab.set_frame_rate(1)
   start = kept_lesson(tab).world.days
   tab.click("Play")

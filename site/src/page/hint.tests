@@ -2,13 +2,12 @@
 import shading { vec2 }
 import test_tabs { BrowserTab, css }
 import ../life/shapes { curves }
-import ../looking { click_on, open_on_touch_screen, pixel_of, tap_on }
+import ../looking { pixel_of }
+import ../playing { click_on, has_loads, moon_site, open_on_touch_screen, tap_on }
 import ../rules/places { RouteId, route_between }
-import ./keeping { has_loads }
 
 with test_tabs
 
-const moon_site = curves[route_between(:moon, :heron)].point(0.5)
 const sedge_site = curves[route_between(:sedge, :sea)].point(0.5)
 const pond = shapes.basin_of(:swamp).center
 

@@ -1,85 +1,24 @@
 import random
-import test_tabs { BrowserTab, css, open_blank_tab, open_tab, wait }
+import test_tabs { css, wait }
 import ../life/forgery { Forgery }
 import ../life/world { World }
-import ../rules/places { routes }
+import ../playing {
+  all_numbers, clear_wetland, enter_on, has_loads, is_paused, kept_lesson, new_tab,
+  not_kept_warning, open_page, open_paused, run_fast, toasts_in, use,
+}
+import ../rules/places { lagoon_mouth, lava_link, links_for_a_dry, moon_link, routes }
 
 with test_tabs
-
-pub const warning = "This wetland isn't being saved. Save a copy to keep it."
-const moon_link = "Moon Pond to Heron Pool"
-const lava_link = "Lava Pool to Reed Pond"
 
 // The number of a tab that opened in the year 2255.
 const far_ahead = 9_000_000_000_000_000
 
-pub fn open_paused(browser: Str = "tab") -> BrowserTab {
-  tab = open_tab("/", browser: browser)
-  tab.set_frame_rate(4)
-  tab.click("Pause")
-  tab
-}
-
-pub fn open_on_laptop() -> BrowserTab {
-  tab = open_paused()
-  tab.resize(1366, 768)
-  wait(500ms)
-  tab
-}
-
-pub fn use(tab: BrowserTab, tool: Str, route: Str) {
-  tab.click(tool)
-  tab.press_in("{tool}: {route}", "enter")
-}
-
-pub fn has_loads(tab: BrowserTab, loads: Int) -> Bool {
-  tab.is_visible("{loads} loads of stone left")
-}
-
-pub fn is_paused(tab: BrowserTab) -> Bool { tab.attribute("Pause", "aria-pressed") == "true" }
-
-// The newest comes first.
-pub fn toasts_in(tab: BrowserTab) -> List<Text> {
-  tab.texts(css(".toast")).map(toast => toast.replace(" ×", ""))
-}
-
-pub fn run_fast(tab: BrowserTab, time: Duration) {
-  tab.click("Fast")
-  wait(time)
-  tab.click("Pause")
-}
-
-pub fn kept_lesson(tab: BrowserTab) -> Lesson {
-  [key] = tab.stored_keys(:local) else panic("there should be one wetland")
-  saved = codec.from_base64(tab.stored(:local, key) else "") else panic("it isn't base64")
-  Lesson.from_bytes(saved) else panic("it can't be read")
-}
-
-pub fn yearbook_cells(tab: BrowserTab) -> List<Text> {
-  tab.click("Yearbook")
-  cells = tab.texts(css("tbody td"))
-  tab.click("Close")
-  cells
-}
-
-// The panel, the yearbook, and the caption of each pond and route.
-pub fn all_numbers(tab: BrowserTab) -> List<Text> {
-  tab.click("Channel")
-  sites = places.ponds.map(pond => "Look at {pond.title}")
-    + routes.map(route => "Channel: {route.title()}")
-  var numbers = tab.texts(css(".panel section")) + yearbook_cells(tab)
-  for site in sites {
-    tab.focus(site)
-    numbers.append(tab.texts(css(".hint")))
-  }
-
-  numbers
-}
-
 test "a first visit plays, and has no welcome or warning" {
   set_time_limit(2m)
-  tab = open_tab("/")
-  expect not is_paused(tab) and tab.count(css(".toast")) == 0 and not tab.is_visible(warning)
+  tab = open_page()
+  expect not is_paused(tab)
+    and tab.count(css(".toast")) == 0
+    and not tab.is_visible(not_kept_warning)
 }
 
 test "a return visit is paused where the last left off, until the class starts again" {
@@ -88,10 +27,10 @@ test "a return visit is paused where the last left off, until the class starts a
   use(tab, "Channel", moon_link)
   tab.click("Trap")
   tab.type("Weave", "30")
-  use(tab, "Trap", "Tea-tree Lagoon to the sea")
+  use(tab, "Trap", lagoon_mouth)
   run_fast(tab, 30s)
   (numbers, kept) = (all_numbers(tab), kept_lesson(tab))
-  expect tab.is_visible("1 of 6 done") and kept.world.traffic.during(:rains)[0].down > 0
+  expect tab.is_visible("1 of 6 done") and kept.world.traffic.during(:rains)[lagoon_mouth].down > 0
 
   tab.reload()
   wait(1s)
@@ -104,8 +43,7 @@ test "a return visit is paused where the last left off, until the class starts a
   run_fast(tab, 1s)
   expect not toasts_in(tab).any(toast => toast.contains("Challenge met!"))
 
-  tab.click("Start again")
-  tab.click("Clear the wetland")
+  clear_wetland(tab)
   tab.reload()
   expect tab.is_visible("Year 1 · Rains") and has_loads(tab, 81) and tab.is_visible("0 of 6 done")
 }
@@ -113,14 +51,7 @@ test "a return visit is paused where the last left off, until the class starts a
 test "a Dry that a wall has spoiled is still spoiled after a reload, and one that's whole is whole" {
   set_time_limit(4m)
   tab = open_paused()
-  links = [
-    "Reed Pond to Great Swamp",
-    lava_link,
-    "Spring Pond to Great Swamp",
-    moon_link,
-    "Duck Hole to Swan Reach",
-  ]
-  for link in links { use(tab, "Channel", link) }
+  for link in links_for_a_dry { use(tab, "Channel", link) }
   expect has_loads(tab, 44)
   run_fast(tab, 13s)
   expect 279 <= kept_lesson(tab).world.days <= 285
@@ -160,20 +91,20 @@ test "an older tab says that it isn't being saved, and never overwrites a newer 
   set_time_limit(4m)
   first = open_paused()
   use(first, "Channel", moon_link)
-  expect not first.is_visible(warning)
+  expect not first.is_visible(not_kept_warning)
   second = open_paused()
-  expect has_loads(second, 65) and first.is_visible(warning)
+  expect has_loads(second, 65) and first.is_visible(not_kept_warning)
   use(second, "Channel", lava_link)
-  expect has_loads(second, 56) and not second.is_visible(warning)
+  expect has_loads(second, 56) and not second.is_visible(not_kept_warning)
 
   use(first, "Remove", moon_link)
   expect has_loads(first, 81)
   first.click("Play")
   wait(10s)
-  expect first.is_visible(warning)
+  expect first.is_visible(not_kept_warning)
   first.close()
   second.reload()
-  expect has_loads(second, 56) and not second.is_visible(warning)
+  expect has_loads(second, 56) and not second.is_visible(not_kept_warning)
 }
 
 test "of three tabs that all play, build and start again, the one loaded last is the one that's kept" {
@@ -188,7 +119,7 @@ test "of three tabs that all play, build and start again, the one loaded last is
         tab.reload()
         newest = index
       }
-      1 => for button in ["Start again", "Clear the wetland"] { tab.click(button) }
+      1 => clear_wetland(tab)
       2 => tab.click("Play")
       3 => use(tab, "Remove", moon_link)
       else => use(tab, "Channel", [moon_link, lava_link][rng.below(2)])
@@ -196,7 +127,9 @@ test "of three tabs that all play, build and start again, the one loaded last is
 
     wait(1s)
     expect has_loads(tabs[newest], kept_lesson(tab).world.works.stone_left)
-    for other, shown in tabs { expect shown.is_visible(warning) == (other != newest) }
+    for other, shown in tabs {
+      expect shown.is_visible(not_kept_warning) == (other != newest)
+    }
   }
 }
 
@@ -206,37 +139,36 @@ test "a tab that never heard of a newer one still doesn't overwrite it" {
   newer = key_of(far_ahead)
   tab.store(:local, newer, "a newer tab's", is_heard: false)
   use(tab, "Channel", moon_link)
-  expect tab.is_visible(warning) and tab.stored(:local, newer) == "a newer tab's"
+  expect tab.is_visible(not_kept_warning) and tab.stored(:local, newer) == "a newer tab's"
 }
 
 test "a wetland that was kept while the clock was ahead is brought back, and kept again" {
   set_time_limit(2m)
   var world = World.for_class()
-  world.work(places.route_between(:moon, :heron), :cut(40))
-  tab = open_blank_tab()
+  world.work(moon_link, :cut(40))
+  tab = new_tab()
   tab.store(:local, key_of(far_ahead), codec.base64(Lesson { world }.to_bytes()))
   tab.visit("/")
   use(tab, "Channel", lava_link)
   tab.reload()
-  expect has_loads(tab, 56) and not tab.is_visible(warning)
+  expect has_loads(tab, 56) and not tab.is_visible(not_kept_warning)
 }
 
 test "while the browser stores nothing there's a warning, which goes once it stores again" {
   set_time_limit(4m)
-  tab = open_blank_tab()
-  tab.set_frame_rate(4)
+  tab = new_tab()
   is_full_at_first = each(true, false)
   tab.set_storage_full(is_full_at_first)
   tab.visit("/")
-  expect tab.is_visible(warning) == is_full_at_first
+  expect tab.is_visible(not_kept_warning) == is_full_at_first
   tab.set_storage_full(true)
   tab.click("Pause")
   use(tab, "Channel", moon_link)
-  expect has_loads(tab, 65) and tab.is_visible(warning)
+  expect has_loads(tab, 65) and tab.is_visible(not_kept_warning)
 
   tab.set_storage_full(false)
   use(tab, "Channel", lava_link)
-  expect not tab.is_visible(warning)
+  expect not tab.is_visible(not_kept_warning)
   tab.reload()
   expect has_loads(tab, 56) and tab.browser_messages() == []
 }
@@ -247,10 +179,10 @@ test "a paused page tries again by itself, until the browser keeps it" {
   tab.set_storage_full(true)
   use(tab, "Channel", moon_link)
   wait(10s)
-  expect tab.is_visible(warning) and kept_lesson(tab).world.works.stone_left == 81
+  expect tab.is_visible(not_kept_warning) and kept_lesson(tab).world.works.stone_left == 81
   tab.set_storage_full(false)
   wait(5s)
-  expect not tab.is_visible(warning) and kept_lesson(tab).world.works.stone_left == 65
+  expect not tab.is_visible(not_kept_warning) and kept_lesson(tab).world.works.stone_left == 65
 }
 
 test "on Fast, a job is kept at once, and what's kept is never five seconds behind" {
@@ -288,7 +220,7 @@ test "a job that's done while a timed save is under way isn't undone by it" {
   tab = open_paused()
   tab.click("Play")
   wait(4020ms)
-  tab.press_in("Channel: {moon_link}", "enter")
+  enter_on(tab, "Channel", moon_link)
   wait(500ms)
   expect kept_lesson(tab).world.works.stone_left == 65
 }

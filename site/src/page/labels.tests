@@ -1,9 +1,9 @@
-import test_tabs { css, open_tab, wait }
+import test_tabs { css, wait }
+import ../playing { open_page }
 
 test "the ponds that are marked are cut off by the dry, and a wet year marks fewer" with test_tabs {
   set_time_limit(120s)
-  tab = open_tab("/")
-  tab.set_frame_rate(4)
+  tab = open_page()
   names = ["Reed Pond", "Lava Pool", "Spring Pond", "Moon Pond", "Duck Hole"]
   expect tab.texts(css(".marked")) == names.map(name => if name == "Moon Pond" {
     "{name} is cut off"

@@ -1,46 +1,34 @@
 // What the pointer and the keyboard can do on the map.
 import random
 import shading { Vec2, vec2 }
-import test_tabs { BrowserTab, css, open_tab, wait }
+import test_tabs { BrowserTab, css, wait }
 import ../life/jobs { Job, Piece }
 import ../life/shapes { basin_of, curves, sill_along, trap_along }
 import ../life/world { World }
-import ../looking { click_on, encloses, pixel_of, tap_on }
-import ../rules/places { route_between }
-import ./keeping
+import ../looking { encloses, pixel_of }
+import ../playing {
+  button_for, caption, click_here, click_on, enter_on, has_loads, kept_lesson, moon_site,
+  open_paused, point_to, point_to_route, resize, run_fast, small_window, tap_on, use,
+}
+import ../rules/places { lagoon_mouth, lava_link, moon_link, route_between, trapped_creek }
 
 with test_tabs
-
-fn open_paused() -> BrowserTab {
-  tab = open_tab("/")
-  tab.set_frame_rate(4)
-  tab.resize(1100, 700)
-  tab.click("Pause")
-  wait(500ms)
-  tab
-}
-
-fn point_to(tab: BrowserTab, at: Vec2) {
-  (x, y) = pixel_of(tab, at)
-  tab.point_at(css("canvas"), x, y)
-}
 
 test "a right click on a dotted line cuts no channel" {
   set_time_limit(2m)
   tab = open_paused()
-  site = curves[route_between(:moon, :heron)].point(0.5)
-  point_to(tab, site)
+  point_to(tab, moon_site)
   expect tab.is_visible("Dry land.")
   tab.right_click(css("canvas"))
   expect tab.is_visible("81 loads of stone left")
-  click_on(tab, site)
+  click_on(tab, moon_site)
   expect tab.is_visible("65 loads of stone left")
 }
 
 test "two taps on a dotted line cut a channel, though the finger wobbles" {
   set_time_limit(2m)
   tab = open_paused()
-  (x, y) = pixel_of(tab, curves[route_between(:moon, :heron)].point(0.5))
+  (x, y) = pixel_of(tab, moon_site)
   for stone in [81, 65] {
     tab.finger_down(css("canvas"), x, y)
     tab.finger_move(css("canvas"), x + 2, y)
@@ -49,28 +37,25 @@ test "two taps on a dotted line cut a channel, though the finger wobbles" {
   }
 }
 
-fn caption(tab: BrowserTab) -> Text { tab.texts(css(".hint")).join("") }
-
 test "a first tap only reads a route, and a second does what the caption said" {
   set_time_limit(2m)
   tab = open_paused()
-  tap_on(tab, curves[route_between(:lava, :reed)].point(0.5))
+  tap_on(tab, curves[lava_link].point(0.5))
   expect tab.is_visible("81 loads of stone left") and caption(tab).contains("Bed at 130 cm")
   expect tab.is_visible("Tap again to cut it to 40 cm, which leaves 72 loads of stone.")
 
-  site = curves[route_between(:moon, :heron)].point(0.5)
-  tap_on(tab, site)
+  tap_on(tab, moon_site)
   expect tab.is_visible("81 loads of stone left")
   tab.type("Height of the bed", "60")
   expect tab.is_visible("Tap again to cut it to 60 cm, which leaves 67 loads of stone.")
-  tap_on(tab, site)
+  tap_on(tab, moon_site)
   expect tab.is_visible("67 loads of stone left")
   tab.type("Height of the bed", "40")
-  tap_on(tab, site)
+  tap_on(tab, moon_site)
   expect tab.is_visible("67 loads of stone left")
 }
 
-const starting_trap: Vec2 = curves[route_between(:swamp, :lagoon)].point(trap_along)
+const starting_trap: Vec2 = curves[trapped_creek].point(trap_along)
 
 test "a tap on a trap, to see its catch, leaves its weave alone" {
   set_time_limit(2m)
@@ -128,16 +113,16 @@ fn make_gesture(tab: BrowserTab, gesture: Gesture, at: Vec2) {
   }
 }
 
-fn caption_at(tab: BrowserTab, at: Vec2) -> List<Text> {
+fn caption_at(tab: BrowserTab, at: Vec2) -> Text {
   point_to(tab, at)
-  tab.texts(css(".hint"))
+  caption(tab)
 }
 
 // Each tool has work to do on this creek, and the caption gives its bed, its wall and its trap.
 test "with any tool, a click changes a route, and no other gesture does" {
   set_time_limit(4m)
   tab = open_paused()
-  site = curves[route_between(:swamp, :lagoon)].point(0.5)
+  site = curves[trapped_creek].point(0.5)
   tab.type("Height of the bed", "0")
   for tool in ["Channel", "Wall", "Trap", "Remove"] {
     tab.click(tool)
@@ -182,7 +167,7 @@ fn is_choice_kept(tab: BrowserTab, interrupt: fn()) -> Bool {
 test "a choice ends with a tap elsewhere, a drag, a pinch, a zoom, an undo or a new start" {
   set_time_limit(4m)
   tab = open_paused()
-  for at in [open_land, basin_of(:swamp).center, curves[route_between(:lava, :reed)].point(0.5)] {
+  for at in [open_land, basin_of(:swamp).center, curves[lava_link].point(0.5)] {
     expect not is_choice_kept(tab, () => tap_on(tab, at))
     expect not is_choice_kept(tab, () => click_on(tab, at))
   }
@@ -195,7 +180,7 @@ test "a choice ends with a tap elsewhere, a drag, a pinch, a zoom, an undo or a 
     for button in ["Zoom in", "Show all"] { tab.tap(button) }
   })
 
-  tab.press_in("Remove: Reed Pond to Tea-tree Lagoon", "enter")
+  enter_on(tab, "Remove", route_between(:reed, :lagoon))
   expect not is_choice_kept(tab, () => tab.tap("Undo"))
 
   expect not is_choice_kept(tab, () => {
@@ -222,7 +207,7 @@ test "a second tap removes the wall that the caption named, though it lands on t
   tab.click("Wall")
   click_on(tab, starting_trap)
   tab.click("Remove")
-  tap_on(tab, curves[route_between(:swamp, :lagoon)].point(sill_along))
+  tap_on(tab, curves[trapped_creek].point(sill_along))
   expect tab.is_visible("Tap again to remove the wall.")
   tap_on(tab, starting_trap)
   point_to(tab, starting_trap)
@@ -234,7 +219,7 @@ test "whatever fingers, a mouse and keys do, a route changes only as its caption
   set_time_limit(8m)
   tab = open_paused()
   var model = World.for_class(), rng = random.new(each(0..2)), jobs_by_finger = 0
-  ids = [route_between(:swamp, :lagoon), route_between(:moon, :heron)]
+  ids = [trapped_creek, moon_link]
   for _ in 0..150 {
     id = ids[Int(rng.chance(0.2))]
     (title, at) = (routes[id].title(), curves[id].point(if rng.chance(0.5) { 0.42 } else { 0.58 }))
@@ -278,7 +263,7 @@ fn tab_to_caption(tab: BrowserTab, words: Str) -> Bool {
   tab.focus("Start again")
   while tab.count(css(".panel :focus")) == 0 {
     tab.press("tab")
-    if tab.texts(css(".hint")).any(caption => caption.contains(words)) { return true }
+    if caption(tab).contains(words) { return true }
   }
 
   false
@@ -292,8 +277,7 @@ test "the keyboard can find out how many eels Moon Pond has" {
 test "the keyboard can take a wall away, and leave the trap beside it with its eels" {
   set_time_limit(2m)
   tab = open_paused()
-  tab.click("Wall")
-  tab.press_in("Wall: Great Swamp to Tea-tree Lagoon", "enter")
+  use(tab, "Wall", trapped_creek)
   tab.click("Remove")
   expect tab_to_caption(tab, "holds 3 of 24. Click to remove the wall.")
   tab.press("enter")
@@ -304,15 +288,14 @@ test "the keyboard can take a wall away, and leave the trap beside it with its e
 fn captions_by_pointer(tab: BrowserTab) -> Set<Text> {
   points = places.ponds.map(pond => basin_of(pond).center)
     + curves.flat_map(curve => [0.4, 0.6].map(along => curve.point(F32(along))))
-  Set.of(points.flat_map(at => caption_at(tab, at)))
+  Set.of(points.map(at => caption_at(tab, at)))
 }
 
 // The caption says all that the map can tell, and what a click would do.
 test "with any tool, Tab reaches every caption that the pointer does" {
   set_time_limit(8m)
   tab = open_paused()
-  tab.click("Wall")
-  tab.press_in("Wall: Great Swamp to Tea-tree Lagoon", "enter")
+  use(tab, "Wall", trapped_creek)
   for tool in ["Channel", "Wall", "Trap", "Remove"] {
     tab.click(tool)
     var unreached = captions_by_pointer(tab)
@@ -320,7 +303,7 @@ test "with any tool, Tab reaches every caption that the pointer does" {
     tab.focus("Start again")
     while tab.count(css(".panel :focus")) == 0 {
       tab.press("tab")
-      for caption in tab.texts(css(".hint")) { _ = unreached.swap_remove(caption) }
+      _ = unreached.swap_remove(caption(tab))
     }
 
     expect unreached == Set()
@@ -331,7 +314,7 @@ test "on a map that's zoomed in, the route that the keyboard reaches can be seen
   set_time_limit(2m)
   tab = open_paused()
   for _ in 0..2 { tab.click("Zoom in") }
-  route = "Channel: Moon Pond to Heron Pool"
+  route = button_for("Channel", moon_link)
   tab.focus(route)
   expect tab.bounding_box(route).overlaps(tab.bounding_box(css("canvas")))
 }
@@ -361,40 +344,31 @@ test "in each season, the page sets a trap, cuts a channel, walls it and removes
     expect tab.is_visible("Year 1 · {season}")
     tab.click("Trap")
     tab.type("Weave", "30")
-    tab.press_in("Trap: Tea-tree Lagoon to the sea", "enter")
+    enter_on(tab, "Trap", lagoon_mouth)
     expect caption(tab).contains("Its 30 mm trap holds 0 of 24.")
-    tab.click("Channel")
-    tab.press_in("Channel: Moon Pond to Heron Pool", "enter")
+    use(tab, "Channel", moon_link)
     expect tab.is_visible("65 loads of stone left")
-    tab.click("Wall")
-    tab.press_in("Wall: Moon Pond to Heron Pool", "enter")
+    use(tab, "Wall", moon_link)
     expect tab.is_visible("57 loads of stone left")
 
     tab.click("Remove")
-    for _ in 0..2 { tab.press_in("Remove: Moon Pond to Heron Pool", "enter") }
-    tab.press_in("Remove: Tea-tree Lagoon to the sea", "enter")
+    for _ in 0..2 { enter_on(tab, "Remove", moon_link) }
+    enter_on(tab, "Remove", lagoon_mouth)
     expect tab.is_visible("81 loads of stone left") and tab.is_visible("Bed at 0 cm, open now.")
-    tab.click("Fast")
-    wait(5s)
-    tab.click("Pause")
+    run_fast(tab, 5s)
   }
 }
 
 test "after a zoom by the wheel, the caption names the route that has come under the pointer" {
   set_time_limit(2m)
   tab = open_paused()
-  tab.resize(1366, 768)
-  wait(500ms)
   for button in ["Zoom in", "Trap"] { tab.click(button) }
-  site = tab.bounding_box("Trap: Great Swamp to Tea-tree Lagoon")
-  map = tab.bounding_box(css("canvas"))
-  tab.point_at(css("canvas"), site.x + site.width / 2 - map.x, site.y + site.height / 2 - map.y)
+  point_to_route(tab, trapped_creek)
   expect caption(tab).starts_with("Great Swamp to Tea-tree Lagoon.")
 
   while tab.is_enabled("Show all") { tab.scroll_by(css("canvas"), 0, 100) }
   expect caption(tab).starts_with("Reed Pond to Tea-tree Lagoon.")
-  tab.pointer_down()
-  tab.pointer_up()
+  click_here(tab)
   expect caption(tab).starts_with("Reed Pond to Tea-tree Lagoon. Bed at 70 cm, open now. Its 40 mm")
   point_to(tab, starting_trap)
   expect caption(tab).contains("Its 45 mm trap holds")
@@ -417,17 +391,14 @@ fn Shift.make(self, tab: BrowserTab, edit rng: random.Rng) {
       tab.finger_up()
     }
     :tab_key => tab.focus(css("#route-{rng.below(curves.size)}"))
-    :resize => {
-      tab.resize(rng.between(1100, 1400), rng.between(700, 900))
-      wait(500ms)
-    }
+    :resize => resize(tab, rng.between(1100, 1400), rng.between(700, 900))
   }
 }
 
 // `model` is changed as the caption promises, and the browser has to keep just the same works.
 test "however the map moves under a still mouse, a click does what the caption says" {
   set_time_limit(8m)
-  tab = open_paused()
+  tab = open_paused(size: small_window)
   var model = World.for_class(), rng = random.new(each(0..2)), jobs_on_other_routes = 0
   for _ in 0..50 {
     tab.press_in(if model.works.stone_left < 40 { "Remove" } else { "Channel" }, "enter")
@@ -449,10 +420,9 @@ test "however the map moves under a still mouse, a click does what the caption s
       jobs_on_other_routes += Int(named != first)
     }
 
-    tab.pointer_down()
-    tab.pointer_up()
+    click_here(tab)
     expect (shifts, tab.texts(css(".hint b"))) == (shifts, named)
-    expect keeping.kept_lesson(tab).world.works == model.works
+    expect kept_lesson(tab).world.works == model.works
     if tab.count(css(".toast")) > 0 { tab.press_in("Dismiss", "enter") }
   }
 
@@ -469,18 +439,15 @@ test "the wheel brings the caption to the pointer, though the page hasn't seen t
 
 test "a resize takes the caption from the mouse, and leaves a finger's choice alone" {
   set_time_limit(2m)
-  tab = keeping.open_on_laptop()
-  site = curves[route_between(:moon, :heron)].point(0.5)
-  point_to(tab, site)
+  tab = open_paused()
+  point_to(tab, moon_site)
   expect caption(tab).starts_with("Moon Pond to Heron Pool.")
-  tab.resize(1300, 768)
-  wait(500ms)
+  resize(tab, 1300, 768)
   expect caption(tab) == "Click a dotted line to cut a channel, or a creek to deepen it."
 
-  tap_on(tab, site)
-  tab.resize(768, 1024)
-  wait(500ms)
+  tap_on(tab, moon_site)
+  resize(tab, 768, 1024)
   expect tab.is_visible("Tap again to cut it to 40 cm, which leaves 65 loads of stone.")
-  tap_on(tab, site)
-  expect keeping.has_loads(tab, 65)
+  tap_on(tab, moon_site)
+  expect has_loads(tab, 65)
 }

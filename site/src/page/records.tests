@@ -1,6 +1,8 @@
-import test_tabs { css, open_tab, wait }
+import test_tabs { css }
 import ../life/world { on_day, with_past_years, with_spawners }
 import ../life/yearbook { Tally }
+import ../playing { enter_on, open_page, run_fast }
+import ../rules/places { lagoon_mouth }
 
 test "the yearbook has a line for each finished year, and then one for this year" {
   first = Tally { arrived: 720, spawners: 410, taken: 90, young_taken: 7, grams: 123_999 }
@@ -15,14 +17,11 @@ test "the yearbook has a line for each finished year, and then one for this year
 
 test "the young that a fine trap takes show under their own heading" with test_tabs {
   set_time_limit(4m)
-  tab = open_tab("/")
-  tab.set_frame_rate(4)
+  tab = open_page()
   tab.click("Trap")
   tab.type("Weave", "5")
-  tab.press_in("Trap: Tea-tree Lagoon to the sea", "enter")
-  tab.click("Fast")
-  wait(8s)
-  tab.click("Pause")
+  enter_on(tab, "Trap", lagoon_mouth)
+  run_fast(tab, 8s)
   tab.click("Yearbook")
   expect tab.texts(css("thead th")) == [
     "Year", "Low water (cm)", "Young arrived", "Silver to sea", "Eels taken", "Young taken",

@@ -1,25 +1,21 @@
 // Undoing the last job, from the page.
 import test_tabs { BrowserTab, css, wait }
-import ../life/lesson { Lesson }
-import ../life/shapes { curves }
+import ../life/lesson { Lesson, starting_copy }
 import ../life/world { World }
-import ../looking { click_on, tap_on }
-import ../rules/places { route_between }
-import ./copies { name_field, open_and_accept, save_copy, starting_copy }
-import ./keeping {
-  all_numbers, has_loads, is_paused, kept_lesson, open_on_laptop, open_paused, run_fast, toasts_in,
-  use, yearbook_cells,
+import ../playing {
+  all_numbers, button_for, choose_file, click_on, has_loads, is_paused, kept_lesson, moon_site,
+  name_field, open_and_accept, open_paused, run_fast, save_copy, tap_on, toasts_in, use,
+  yearbook_cells,
+}
+import ../rules/places {
+  RouteId, lava_link, links_for_a_dry, moon_link, route_between, trapped_creek,
 }
 
 with test_tabs
 
-const moon_link = "Moon Pond to Heron Pool"
-const lava_link = "Lava Pool to Reed Pond"
-const trapped = "Great Swamp to Tea-tree Lagoon"
-
-fn about(tab: BrowserTab, route: Str) -> Text {
+fn about(tab: BrowserTab, id: RouteId) -> Text {
   tab.click("Channel")
-  tab.focus("Channel: {route}")
+  tab.focus(button_for("Channel", id))
   tab.texts(css(".hint span")).join("")
 }
 
@@ -74,10 +70,10 @@ test "a trap that's removed or rewoven comes back with its eels, and three years
   tab.click("Trap")
   tab.type("Weave", "50")
   for tool in ["Remove", "Trap"] {
-    use(tab, tool, trapped)
+    use(tab, tool, trapped_creek)
     expect tab.texts(css("section:has(.fates)")) != counts
     tab.click("Undo")
-    expect about(tab, trapped) == "Bed at 10 cm, open now. Its 45 mm trap holds 3 of 24."
+    expect about(tab, trapped_creek) == "Bed at 10 cm, open now. Its 45 mm trap holds 3 of 24."
     expect tab.texts(css("section:has(.fates)")) == counts
     expect Lesson { world: kept_lesson(tab).world }.to_bytes() == file.body
   }
@@ -92,19 +88,19 @@ test "a trap that's removed or rewoven comes back with its eels, and three years
 test "a trap that's put back while time passes has its eels, and the wetland opens again" {
   set_time_limit(2m)
   tab = open_paused()
-  use(tab, "Remove", trapped)
+  use(tab, "Remove", trapped_creek)
   run_fast(tab, 500ms)
   tab.click("Undo")
   tab.reload()
   expect toasts_in(tab) == ["Welcome back. This is year 1, in the Rains."]
-  expect about(tab, trapped) == "Bed at 10 cm, open now. Its 45 mm trap holds 3 of 24."
+  expect about(tab, trapped_creek) == "Bed at 10 cm, open now. Its 45 mm trap holds 3 of 24."
 }
 
 test "Undo passes over a refusal, a job that changed nothing and a saved copy, and is kept" {
   set_time_limit(4m)
   tab = open_paused()
   use(tab, "Channel", moon_link)
-  use(tab, "Trap", "Lava Pool to Frog Marsh")
+  use(tab, "Trap", route_between(:lava, :frog))
   expect toasts_in(tab) == ["There's no channel here yet. Cut one first."]
   use(tab, "Channel", moon_link)
   tab.click("Save a copy")
@@ -136,7 +132,7 @@ test "a reload, a new start or a copy leaves nothing to undo, unless it's cancel
 
   use(tab, "Channel", moon_link)
   for answer in ["Cancel", "Replace"] {
-    copies.choose(tab, starting_copy())
+    choose_file(tab, starting_copy())
     tab.click(answer)
     expect tab.is_enabled("Undo") == (answer == "Cancel")
   }
@@ -145,14 +141,7 @@ test "a reload, a new start or a copy leaves nothing to undo, unless it's cancel
 test "a wall that's undone within a pause leaves the Dry whole, and one that stood a day doesn't" {
   set_time_limit(4m)
   tab = open_paused()
-  links = [
-    "Reed Pond to Great Swamp",
-    lava_link,
-    "Spring Pond to Great Swamp",
-    moon_link,
-    "Duck Hole to Swan Reach",
-  ]
-  for link in links { use(tab, "Channel", link) }
+  for link in links_for_a_dry { use(tab, "Channel", link) }
   expect has_loads(tab, 44)
   run_fast(tab, 13s)
   expect 279 <= kept_lesson(tab).world.days <= 285
@@ -184,8 +173,6 @@ test "Ctrl+Z undoes just the last job, a season later, and the wetland plays on"
   expect about(tab, moon_link) == "Bed at 40 cm, open now."
 }
 
-const moon_site = curves[route_between(:moon, :heron)].point(0.5)
-
 test "Ctrl+Z and Cmd+Z work after a click on the map or from a slider, and keys like them don't" {
   set_time_limit(2m)
   tab = open_paused()
@@ -215,8 +202,8 @@ test "Ctrl+Z does nothing while any dialog is open, wherever the focus goes" {
   tab = open_paused()
   use(tab, "Channel", moon_link)
   for opener in ["Yearbook", "About", "Start again", "Save a copy", "Open a copy"] {
-    use(tab, "Trap", "Lava Pool to Frog Marsh")
-    if opener == "Open a copy" { copies.choose(tab, starting_copy()) } else { tab.click(opener) }
+    use(tab, "Trap", route_between(:lava, :frog))
+    if opener == "Open a copy" { choose_file(tab, starting_copy()) } else { tab.click(opener) }
     tab.press("ctrl+z")
     tab.click("Dismiss")
     tab.press("ctrl+z")
@@ -246,7 +233,7 @@ test "in a copy from the Flood, a trap that's set to its own weave leaves three 
   open_and_accept(tab, Lesson { world }.to_bytes())
   tab.click("Trap")
   tab.type("Weave", "45")
-  use(tab, "Trap", trapped)
+  use(tab, "Trap", trapped_creek)
   expect tab.is_disabled("Undo")
 
   run_until(tab, "Year 4 · Rains")
@@ -259,13 +246,13 @@ test "a trap that's put back after a second has its eels, and after twenty it ha
     (1s, 3, "82 eels, 154 kg; 129 eels, 258 kg; 78 eels, 154 kg"),
     (20s, 0, "50 eels, 96 kg; 128 eels, 257 kg; 88 eels, 165 kg"),
   )
-  tab = open_on_laptop()
-  use(tab, "Remove", trapped)
+  tab = open_paused()
+  use(tab, "Remove", trapped_creek)
   tab.click("Play")
   wait(time)
   tab.click("Pause")
   tab.click("Undo")
-  expect about(tab, trapped).ends_with("Its 45 mm trap holds {held} of 24.")
+  expect about(tab, trapped_creek).ends_with("Its 45 mm trap holds {held} of 24.")
 
   run_until(tab, "Year 4 · Rains")
   expect first_three_catches(tab) == years
