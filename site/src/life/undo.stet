@@ -15,9 +15,7 @@ pub fn work(edit world: World, edit last: LastJob?, id: RouteId, job: Job) {
 
   claim if can_take_back(old world, old last) { can_take_back(world, last) }
 
-  before = copy world
-  world.work(id, job)
-  if not world.has_same_works(before, id) { last = LastJob { route: id, before } }
+  if world.work(id, job) is some(before) { last = LastJob { route: id, before } }
 }
 
 // Returns the route that was put back, or none if there was nothing to undo.

@@ -74,13 +74,13 @@ fn World.step(edit self) {
   // The year remembers that the lagoon was open to the sea in its Rains, at either end of a step.
   spec was_open = old @this_year.was_lagoon_open_in_rains or (old self).is_lagoon_open_in_rains()
   claim @this_year.was_lagoon_open_in_rains
-    == ((was_open and @days / 360 == old @days / 360) or @is_lagoon_open_in_rains())
+    == ((was_open and @is_in_same_year(old self)) or @is_lagoon_open_in_rains())
 
   // It also remembers a pond that was cut off in its Dry, at either end of a step. The year that
   // ends takes that to the yearbook, and the next starts afresh.
   spec was_spoiled = old @this_year.was_pond_cut_off_in_dry or (old self).is_pond_cut_off_in_dry()
   spec last_page = Tally { ..old @this_year, was_pond_cut_off_in_dry: was_spoiled }
-  claim if @days / 360 == old @days / 360 {
+  claim if @is_in_same_year(old self) {
     @this_year.was_pond_cut_off_in_dry == (was_spoiled or @is_pond_cut_off_in_dry())
       and identical(@past_years, old @past_years)
   } else {

@@ -15,6 +15,11 @@ fn World.tick_off_challenges(edit self) {
   }
 }
 
+// These three are what the claims go by. They spell out the calendar on purpose, and don't use
+// rules/water.stet's, so that a slip there can't change the code and its claims alike. A year has
+// 360 days, of which the Rains are the first 90 and the Dry is the last 90.
+spec fn World.is_in_same_year(self, other: World) -> Bool { @days / 360 == other.days / 360 }
+
 spec fn World.is_lagoon_open_in_rains(self) -> Bool {
   @days % 360 < 90 and @works.is_open(lagoon_mouth, @level())
 }

@@ -1,44 +1,30 @@
 // A student's job on one route.
 part of world
 
-pub fn World.work(edit self, id: RouteId, job: Job) {
-  // A job that the heights and the stone allow is never refused, and any other is.
+// Returns the world as it was, for Undo, or none if the job changed nothing.
+pub fn World.work(edit self, id: RouteId, job: Job) -> ignorable World? {
+  // A job that the heights and the stone allow is done, and any other is refused.
   claim succeeds == job.is_allowed(id, old @works)
+  claim if succeeds { @has_had(job, id) }
 
-  // A job that's refused changes nothing, and no job takes an eel to the camp or the sea.
-  claim if fails { identical(self, old self) }
+  // A job that's refused, or changes no bed, wall or trap, changes nothing at all.
+  claim if fails or @has_same_works(old self, id) { identical(self, old self) }
+  claim if succeeds {
+    if @has_same_works(old self, id) { result is none } else { identical(result, some(old self)) }
+  }
+
+  // No job changes another route's works, or takes an eel to the camp or the sea.
+  claim every other: RouteId { other == id or @has_same_works(old self, other) }
   claim @stock.at_camp == old @stock.at_camp and @stock.gone_to_sea == old @stock.gone_to_sea
 
-  // Nor does a job that changes no bed, wall or trap change anything else, whenever it's done.
-  claim if @has_same_works(old self, id) { identical(self, old self) }
-
-  // The yearbook only hears of a job once time passes, so one that's undone in a pause is
-  // forgotten.
-  claim identical(@this_year, old @this_year) and identical(@past_years, old @past_years)
-
-  // No job touches the clock, the trails or the luck that's to come.
+  // Nor does it touch the clock, the trails, the luck that's to come or the yearbook. That only
+  // hears of a job once time passes, so one that's undone in a pause is forgotten.
   claim @is_same_but_for_ticks(World {
     ..old self,
     works: @works,
     stock: @stock,
     waterways: @waterways,
   })
-
-  // A job changes no channel but its own, and leaves that at the height that was chosen.
-  claim every other: RouteId {
-    other == id or identical(@works.channels[other], (old @works).channels[other])
-  }
-
-  claim every other: RouteId { other == id or @has_same_works(old self, other) }
-
-  claim if succeeds and job is :cut(bed) { @works.channels[id].bed == bed }
-  claim if succeeds and job is :wall(top) { @works.channels[id].wall == top }
-
-  // Nor is any other job quietly left undone.
-  claim if succeeds and job is :trap(weave) { @stock.traps.get(id)?.weave == weave }
-  claim if job is :remove(:trap) { not @stock.traps.has(id) }
-  claim if job is :remove(:wall) { @works.channels[id].wall is none }
-  claim if job is :remove(:channel) { @works.channels[id].bed == places.routes[id].creek }
 
   // The eels sense any change at once.
   claim identical(self, old self) or @waterways.is_open(id) == @works.is_open(id, @level())
@@ -48,9 +34,23 @@ pub fn World.work(edit self, id: RouteId, job: Job) {
   if @has_same_works(before, id) {
     // A survey would count the ponds' eels again partway through the day, and so change their luck.
     self = before
-  } else {
-    @survey()
-    @tick_off_challenges()
+    return none
+  }
+
+  @survey()
+  @tick_off_challenges()
+  before
+}
+
+// The route is as the job asked for it to be.
+spec fn World.has_had(self, job: Job, id: RouteId) -> Bool {
+  match job {
+    :cut(bed) => @works.channels[id].bed == bed
+    :wall(top) => @works.channels[id].wall == top
+    :trap(weave) => @stock.traps.get(id)?.weave == weave
+    :remove(:trap) => not @stock.traps.has(id)
+    :remove(:wall) => @works.channels[id].wall is none
+    :remove(:channel) => @works.channels[id].bed == places.routes[id].creek
   }
 }
 
