@@ -1,5 +1,6 @@
-// Channels for Eels. rules/ has what's proved, life/ moves the eels, draw/ has the shaders, and
-// page/ has the controls.
+// Channels for Eels. rules/ has the water, the works and the stock of eels, and life/ puts them
+// together and runs them through the years. Those two have nearly all that's proved. draw/ has the
+// shaders, and page/ has the controls.
 import widgets/dialog
 import widgets/toasts
 import ./page/almanac { Almanac }

@@ -7,9 +7,14 @@ import ./world { World }
 pub const longest_group_name = 30
 pub type GroupName = Text where it.char_count() <= longest_group_name
 
-// `has_built` says whether any job has been done since the start.
-pub data Lesson { world: World, group: GroupName = "", has_built: Bool = false }
-Lesson is Bytes
+// `has_done_job` says whether any job has been done since the start, even one that changed nothing
+// or was undone. One that was refused doesn't count.
+pub data Lesson { world: World, group: GroupName = "", has_done_job: Bool = false }
+
+// A copy has the field under its first name.
+Lesson is Bytes { has_done_job as "has_built" }
+
+pub fn Lesson.new() -> Lesson { Lesson { world: World.for_class() } }
 
 // A copy begins with this, so that any other file can be refused without reading all of it.
 pub const signature = "Channels for Eels\n"

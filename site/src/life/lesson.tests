@@ -14,9 +14,9 @@ fn brought_back(world: World) -> World {
 test "a lesson comes back with its name, and with all of its world" {
   var world = with_plan(World.for_class())
   world.advance(170.06)
-  saved = Lesson { world, group: "(Māra  2!)", has_built: true }.to_bytes()
+  saved = Lesson { world, group: "(Māra  2!)", has_done_job: true }.to_bytes()
   back = Lesson.from_bytes(saved) else panic("a good copy was refused")
-  expect back.group == "(Māra  2!)" and back.has_built
+  expect back.group == "(Māra  2!)" and back.has_done_job
   expect are_alike(back.world, world) and back.world.seconds == world.seconds
   expect back.to_bytes() == saved
 }
@@ -55,7 +55,7 @@ test "a reload in each year changes nothing in the yearbook or the ticks" {
   expect world.past_years == expected.past_years and world.challenges_met == expected.challenges_met
 }
 
-pub fn starting_copy() -> List<u8> { Lesson { world: World.for_class() }.to_bytes() }
+pub fn starting_copy() -> List<u8> { Lesson().to_bytes() }
 
 // The digests are of copies that the page wrote before it had Undo.
 test "a copy from before Undo opens, and goes on as it did then" {
@@ -64,7 +64,7 @@ test "a copy from before Undo opens, and goes on as it did then" {
     == "a22212914b07a5f2fa4e728f8d7533c0d4fe0370af29db1b1afa7d0dd5844d4e"
   var world = with_plan(brought_back(World.for_class()))
   world.advance(170)
-  expect codec.hex(sha256.sha256(Lesson { world, group: "Swans", has_built: true }.to_bytes()))
+  expect codec.hex(sha256.sha256(Lesson { world, group: "Swans", has_done_job: true }.to_bytes()))
     == "b7eb8a795feade836490f9c152f99e9448310748c1375c35aafbb3079dcc4c46"
 }
 

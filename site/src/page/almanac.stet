@@ -16,9 +16,9 @@ fn outline_of(year: Year) -> Text {
 }
 
 pub view Almanac() {
-  live number = game.wetland.year_number()
+  live number = game.lesson.world.year_number()
   live year = Year.numbered(@number)
-  live day = game.wetland.day()
+  live day = game.lesson.world.day()
   live level = @year.level_on(@day)
 
   <section class="almanac">

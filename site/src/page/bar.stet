@@ -4,7 +4,6 @@ import widgets/dialog
 import ../rules/water { Season }
 import ./about { About }
 import ./game { Pace }
-import ./pointing
 import ./records { Records }
 
 pub view Bar() {
@@ -42,7 +41,6 @@ action start_again() {
     is_destructive: true,
   ) {
     game.start_again()
-    pointing.end_choice()
   }
 }
 
@@ -59,7 +57,7 @@ view TrailPicker() {
       <button
         class="small"
         aria-pressed={game.trail_season == season}
-        disabled={not game.wetland.has_seen(season)}
+        disabled={not game.lesson.world.has_seen(season)}
         on.click={game.show_trails(season)}
       >
         {season.title}

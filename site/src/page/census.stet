@@ -3,8 +3,8 @@ import ./game
 import ./sizes { Sizes }
 
 pub view Census() {
-  live census = game.wetland.stock.census()
-  live tally = game.wetland.this_year
+  live census = game.lesson.world.stock.census()
+  live tally = game.lesson.world.this_year
 
   <section>
     <h2>"{@census.entered.with_commas()} eels have entered"</h2>

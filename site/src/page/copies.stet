@@ -7,7 +7,6 @@ import widgets/toasts
 import ../life/lesson { GroupName, Lesson, file_name_for, longest_group_name, signature }
 import ./dialogs
 import ./game
-import ./pointing
 
 pub view Copies() {
   var is_naming = false
@@ -36,13 +35,13 @@ pub view Copies() {
 }
 
 view NameDialog(on.close) {
-  var typed: Text = game.group
+  var typed: Text = game.lesson.group
   live name = GroupName.of(@typed)
 
   fn save() {
     game.set_group(@name else return)
-    file_name = file_name_for(game.group, game.wetland.year_number() + 1)
-    Files.download(Files.from_bytes(file_name, "application/octet-stream", game.lesson_bytes()))
+    file_name = file_name_for(game.lesson.group, game.lesson.world.year_number() + 1)
+    Files.download(Files.from_bytes(file_name, "application/octet-stream", game.lesson.to_bytes()))
     on.close()
   }
 
@@ -77,7 +76,6 @@ action open_copy(file: File) {
     is_destructive: true,
   ) {
     game.bring_back(lesson)
-    pointing.end_choice()
   }
 }
 

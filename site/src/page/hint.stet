@@ -25,14 +25,14 @@ pub view Hint() {
       none => "{prompt_for(tools.tool)}"
       some(:pond(pond)) => {
         <b>"{pond.title}. "</b>
-        <span>{advice.about_pond(game.wetland, pond)}</span>
+        <span>{advice.about_pond(game.lesson.world, pond)}</span>
       }
       some(:route(id, along)) => {
         <b>"{routes[id].title()}. "</b>
-        <span>{advice.about_route(game.wetland, id)}</span>
+        <span>{advice.about_route(game.lesson.world, id)}</span>
         if tools.job_at(id, along) is some(job) {
           gesture = if pointing.is_chosen { "Tap again" } else { "Click" }
-          <em>{advice.about_job(game.wetland, id, job, gesture)}</em>
+          <em>{advice.about_job(game.lesson.world, id, job, gesture)}</em>
         }
       }
     }

@@ -6,7 +6,9 @@ import ../playing {
   all_numbers, clear_wetland, enter_on, has_loads, is_paused, kept_lesson, new_tab,
   not_kept_warning, open_page, open_paused, run_fast, toasts_in, use,
 }
-import ../rules/places { lagoon_mouth, lava_link, links_for_a_dry, moon_link, routes }
+import ../rules/places {
+  lagoon_mouth, lava_link, links_for_a_dry, moon_link, routes, trapped_creek,
+}
 
 with test_tabs
 
@@ -223,4 +225,45 @@ test "a job that's done while a timed save is under way isn't undone by it" {
   enter_on(tab, "Channel", moon_link)
   wait(500ms)
   expect kept_lesson(tab).world.works.stone_left == 65
+}
+
+test "the browser asks before a reload just when there's a student's work that isn't being saved" {
+  set_time_limit(4m)
+  tab = open_page()
+  tab.set_storage_full(true)
+
+  // This job is refused, since the route is dry land.
+  tab.click("Pause")
+  use(tab, "Trap", moon_link)
+  tab.reload()
+  expect tab.browser_messages() == []
+
+  enter_on(tab, "Channel", moon_link)
+  clear_wetland(tab)
+  tab.reload()
+  expect tab.browser_messages() == []
+
+  tab.set_storage_full(false)
+  enter_on(tab, "Channel", moon_link)
+  tab.reload()
+  expect tab.browser_messages() == []
+
+  // The channel was cut on the visit before, and is still work to lose.
+  tab.set_storage_full(true)
+  tab.click("Play")
+  wait(5s)
+  tab.reload()
+  expect tab.browser_messages() == ["Leave site?"]
+}
+
+test "a job that changes nothing leaves nothing to undo, but the browser still asks before a reload" {
+  set_time_limit(2m)
+  tab = open_paused()
+  tab.set_storage_full(true)
+  tab.click("Trap")
+  tab.type("Weave", "45")
+  use(tab, "Trap", trapped_creek)
+  expect tab.is_disabled("Undo")
+  tab.reload()
+  expect tab.browser_messages() == ["Leave site?"]
 }

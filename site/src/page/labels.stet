@@ -13,8 +13,8 @@ const widest_label: F32 = 37
 fn is_tiny(viewport: Viewport) -> Bool { viewport.scale() < 3 }
 
 pub view Labels(viewport: Viewport) {
-  live marked = game.wetland.works.marked_in(game.wetland.year())
-  live cut_off = game.wetland.works.cut_off_at(game.wetland.level())
+  live marked = game.lesson.world.works.marked_in(game.lesson.world.year())
+  live cut_off = game.lesson.world.works.cut_off_at(game.lesson.world.level())
 
   <ul class="labels" class.tiny={is_tiny(viewport)} aria-label="Ponds">
     for pond in places.ponds {
@@ -39,7 +39,7 @@ pub view Labels(viewport: Viewport) {
 
 // Says what the tiny labels leave out. A small map has no room to spare, so this heads the panel.
 pub view OrangeKey(viewport: Viewport) {
-  live marked = game.wetland.works.marked_in(game.wetland.year())
+  live marked = game.lesson.world.works.marked_in(game.lesson.world.year())
 
   if is_tiny(viewport) and not @marked.is_empty() {
     <p class="orange-key">"Orange ponds will be cut off before the next rain."</p>

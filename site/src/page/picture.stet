@@ -29,7 +29,7 @@ pub view Picture(outlook: Outlook, ...canvas) {
     loop {
       _ = await Window.next_frame()
       graphics.resize_to_display(canvas, most_pixels: 2_500_000)
-      scene.draw(canvas, game.wetland, outlook)
+      scene.draw(canvas, game.lesson.world, outlook)
     }
   }
 

@@ -42,12 +42,12 @@ pub view Records(on.close) {
     data_table.column("young", "Young taken", numeric: true),
     data_table.column("kilograms", "Catch (kg)", numeric: true),
   ]
-  live lines = lines_of(game.wetland)
+  live lines = lines_of(game.lesson.world)
   live table = data_table.table(@lines, line => "{line.year}", @columns, is_paged: false)
 
   <dialog.Dialog class="records" aria-label="Yearbook" on.close={on.close()}>
     <h2 tabindex="-1" autofocus>"Yearbook"</h2>
-    if not game.group.is_empty() { <h3 class="group">{game.group}</h3> }
+    if not game.lesson.group.is_empty() { <h3 class="group">{game.lesson.group}</h3> }
     <p>
       "The latest year isn't over yet. The traps are emptied every {lifting_days} days. "
       "If fewer than {enough_spawners} silver eels reach the sea, fewer young arrive the next year."

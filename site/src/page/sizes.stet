@@ -18,7 +18,7 @@ fn count_by_length(eels: [Eel]) -> List<List<Int>> {
 fn x_of(millimetres: Int) -> F64 { F64(millimetres) * 300 / F64(bar_count * bar_millimetres) }
 
 pub view Sizes() {
-  live bars = count_by_length(game.wetland.stock.swimming)
+  live bars = count_by_length(game.lesson.world.stock.swimming)
 
   // The scale has a floor, so that a wetland with few eels looks empty.
   live scale = chart_floor / F64(max(@bars.map(bar => bar.sum()).max() else 0, 250))

@@ -14,7 +14,7 @@ table icon_of(tool: Tool) -> icons.Drawing {
 }
 
 pub view Toolbox() {
-  live stone = game.wetland.works.stone_left
+  live stone = game.lesson.world.works.stone_left
 
   <section>
     <header class="build">
@@ -35,7 +35,7 @@ pub view Toolbox() {
 }
 
 view Setting() {
-  live year = game.wetland.year()
+  live year = game.lesson.world.year()
 
   match tools.tool {
     :channel => {

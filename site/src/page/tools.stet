@@ -33,7 +33,7 @@ pub fn job_at(id: RouteId, along: F32) -> Job? {
     :wall => :wall(@wall_top)
     :trap => :trap(@weave)
     :remove => {
-      pieces = jobs.pieces_on(id, game.wetland.works, game.wetland.stock)
+      pieces = jobs.pieces_on(id, game.lesson.world.works, game.lesson.world.stock)
       :remove(if along < middle_along and pieces.has(:wall) { :wall } else { try pieces.first() })
     }
   }

@@ -13,12 +13,11 @@ pub view UndoButton() {
 
 // A key also clicks a button, but with a count of 0.
 fn click(event: PointerEvent) {
-  if event.click_count == 0 { undo() } else { pointing.unless_stray(undo) }
-}
-
-fn undo() {
-  game.undo_last_job()
-  pointing.end_choice()
+  if event.click_count == 0 {
+    game.undo_last_job()
+  } else {
+    pointing.unless_stray(game.undo_last_job)
+  }
 }
 
 const undo_shortcut = shortcuts.Command { id: "undo", label: "Undo", keys: "mod+z" }
@@ -26,5 +25,5 @@ var listener = shortcuts.Listener()
 
 // An open dialog keeps its keys to itself, so they never come here.
 pub fn hear_key(event: KeyEvent) {
-  if game.can_undo and @listener.press(event, [undo_shortcut]) is not none { undo() }
+  if game.can_undo and @listener.press(event, [undo_shortcut]) is not none { game.undo_last_job() }
 }
