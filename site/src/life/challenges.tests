@@ -1,8 +1,8 @@
 import random
 import ../rules/eel { Eel }
 import ../rules/places {
-  Place, RouteId, lagoon_mouth, lava_link, links_for_a_dry, moon_link, route_between, six_creeks,
-  swan_mouth,
+  Place, RouteId, creek_mouths, lagoon_mouth, lava_link, links_for_a_dry, moon_link, route_between,
+  six_creeks, swan_mouth,
 }
 import ../rules/trap { Weave }
 import ./world { on_day, with_eels, with_past_years, with_spawners }
@@ -11,47 +11,31 @@ import ./world { on_day, with_eels, with_past_years, with_spawners }
 const frame_on_play: F32 = 1.0 / 60.0
 const frame_on_fast: F32 = 6.0 / 60.0
 
-// This judges the challenges after each frame, and the world has to have ticked them too.
-fn play_frame(edit world: World, seconds: F32, edit met: Set<Challenge>) {
+// Whatever is met after a frame has to be ticked, and no tick may go.
+fn play_frame(edit world: World, seconds: F32) {
+  ticked = copy world.challenges_met
   world.advance(seconds)
   for challenge in Challenge.all {
-    if challenge.is_met(world) { met.add(challenge) }
+    if challenge.is_met(world) or ticked.has(challenge) {
+      expect world.challenges_met.has(challenge)
+    }
   }
-
-  expect Challenge.all.all(
-    challenge => not met.has(challenge) or world.challenges_met.has(challenge)
-  )
 }
 
-fn met_in_six_years(edit world: World) -> Set<Challenge> {
-  var met = Set<Challenge>()
-  for _ in 0..6 * 120 { play_frame(edit world, 1, edit met) }
-  met
+// Days are counted from 0, so a year's Dry is its days 270 to 359.
+fn play_until(edit world: World, days: Int) {
+  while world.days < days { play_frame(edit world, frame_on_fast) }
 }
 
-// Plays until `year` has begun, counting from 1 as the page does.
-fn met_by_year(edit world: World, year: Int, frame: F32) -> Set<Challenge> {
-  var met = Set<Challenge>()
-  while world.year_number() + 1 < year { play_frame(edit world, frame, edit met) }
-  met
-}
-
-test "no challenge is met by just watching" {
-  set_time_limit(120s)
-  var world = World.for_class()
-  expect met_in_six_years(edit world).size == 0
-}
-
-test "watching on Play until year 5 meets no challenge" {
-  set_time_limit(4m)
-  var world = World.for_class()
-  expect met_by_year(edit world, 5, frame_on_play) == Set()
+fn cut_all(edit world: World, ids: [RouteId], bed: water.Height) {
+  for id in ids { world.work(id, :cut(bed)) }
 }
 
 test "watching on Fast until year 31 meets no challenge, though several years give over 300 kg" {
   set_time_limit(4m)
   var world = World.for_class()
-  expect met_by_year(edit world, 31, frame_on_fast) == Set()
+  play_until(edit world, 30 * 360)
+  expect world.challenges_met == []
   expect world.past_years.count(year => year.kilograms() > 300) >= 3
 }
 
@@ -60,12 +44,12 @@ test "at any pace and frame rate, watching meets no challenge, nor would a quart
   set_time_limit(8m)
   frame = each(frame_on_play, frame_on_fast)
   var rng = random.new(each(0..3))
-  var world = World.for_class(), met = Set<Challenge>()
+  var world = World.for_class()
   while world.year_number() < 14 {
-    play_frame(edit world, frame * F32(rng.between(7, 250)) * 60 / 1000, edit met)
+    play_frame(edit world, frame * F32(rng.between(7, 250)) * 60 / 1000)
   }
 
-  expect met == Set() and world.challenges_met == []
+  expect world.challenges_met == []
 
   var luckier = List<Tally>()
   for year in world.past_years {
@@ -96,7 +80,8 @@ test "coarse traps in six creeks make a good catch in year 2, which counts when 
 test "fine traps in six creeks take more, but with young, so it isn't a good catch" {
   set_time_limit(120s)
   var world = trapped_in_six_creeks(5)
-  expect met_by_year(edit world, 3, frame_on_fast) == Set()
+  play_until(edit world, 2 * 360)
+  expect world.challenges_met == []
   expect world.past_years.count(year => year.kilograms() > 700 and year.young_taken >= 200) == 2
 }
 
@@ -151,7 +136,7 @@ fn walled_through_rains(ids: [RouteId]) -> World {
 
 test "a detour needs the lagoon walled off, and 200 silver eels out" {
   expect not Challenge.detour.is_met(walled_through_rains([]))
-  expect not Challenge.detour.is_met(walled_through_rains([lagoon_mouth, swan_mouth]))
+  expect not Challenge.detour.is_met(walled_through_rains(creek_mouths))
 
   world = walled_through_rains([lagoon_mouth])
   expect Challenge.detour.is_met(world)
@@ -163,19 +148,19 @@ test "a detour needs the lagoon walled off, and 200 silver eels out" {
 // Flood.
 test "silver eels that leave by the lagoon after the Rains don't count toward a detour" {
   set_time_limit(120s)
-  var world = World.for_class(), met = Set<Challenge>()
-  while world.days < 350 { world.advance(frame_on_fast) }
-  for id in [lagoon_mouth, swan_mouth] { world.work(id, :wall(200)) }
-  while world.days < 360 + 78 { world.advance(frame_on_fast) }
+  var world = World.for_class()
+  play_until(edit world, 350)
+  for id in creek_mouths { world.work(id, :wall(200)) }
+  play_until(edit world, 360 + 78)
   world.work(swan_mouth, :remove(:wall))
-  while world.season() == :rains { world.advance(frame_on_fast) }
+  play_until(edit world, 360 + 90)
   world.work(lagoon_mouth, :remove(:wall))
-  while world.season() == :flood { play_frame(edit world, frame_on_fast, edit met) }
+  play_until(edit world, 360 + 180)
 
   by_swan =
     [water.Season.rains, :flood].sum(season => world.traffic.during(season)[swan_mouth].down)
   expect by_swan < 200 <= world.this_year.spawners
-  expect met == Set()
+  expect world.challenges_met == []
 }
 
 // The Rains of year 2 are days 360 to 449. Their water passes 190 cm, and never reaches 200.
@@ -199,38 +184,49 @@ test "a detour is met just when a wall stood above the water all through the Rai
 // Walls keep new eels out of the lagoon, so that by year 8 it has no silver ones left.
 test "a detour isn't met while the lagoon is open to the sea, even if no eel leaves by it" {
   set_time_limit(120s)
-  var world = World.for_class(), met = Set<Challenge>()
+  var world = World.for_class()
   world.work(route_between(:reed, :lagoon), :remove(:channel))
   for pond in [Place.swamp, :sedge] { world.work(route_between(pond, :lagoon), :wall(200)) }
   for year in 0..8 {
-    while world.days < year * 360 + 90 { play_frame(edit world, frame_on_fast, edit met) }
+    play_until(edit world, year * 360 + 90)
     world.work(lagoon_mouth, :wall(200))
-    while world.days < year * 360 + 200 { play_frame(edit world, frame_on_fast, edit met) }
+    play_until(edit world, year * 360 + 200)
     world.work(lagoon_mouth, :remove(:wall))
   }
 
   expect world.traffic.during(:rains)[lagoon_mouth].down == 0 and world.this_year.spawners > 200
-  expect not met.has(:detour)
+  expect not world.challenges_met.has(:detour)
 }
 
-const links: List<RouteId> = [6, 9, 11, 14, 17, 21, 23]
+// Cut deep, these give every pond an exit that's open even in a drought.
+const links_for_a_drought: List<RouteId> = [
+  route_between(:swamp, :swan),
+  route_between(:sedge, :lagoon),
+  lava_link,
+  route_between(:frog, :swamp),
+  route_between(:spring, :heron),
+  moon_link,
+  route_between(:duck, :swan),
+]
 
 // Every pond has an exit at this height or lower, and Moon Pond has none lower. The walls at the
 // mouths keep eels out, which makes the years quick.
 fn linked_down_to(bed: water.Height) -> World {
   var world = on_day(0)
-  for id in links {
-    world.work(id, :cut(if id == 21 { bed } else { 10 }))
-  }
-
-  for mouth in [0, 1] { world.work(mouth, :wall(200)) }
+  cut_all(edit world, links_for_a_drought, 10)
+  world.work(moon_link, :cut(bed))
+  for mouth in creek_mouths { world.work(mouth, :wall(200)) }
   world
+}
+
+fn whole_drys(world: World) -> List<Challenge> {
+  [Challenge.all_linked, :drought].filter(challenge => challenge.is_met(world))
 }
 
 fn links_met(bed: water.Height, days: Size) -> List<Challenge> {
   var world = linked_down_to(bed)
-  while world.days < days { world.advance(frame_on_fast) }
-  [Challenge.all_linked, :drought].filter(challenge => challenge.is_met(world))
+  play_until(edit world, days)
+  whole_drys(world)
 }
 
 // Low water is 45 cm in year 1, and 15 cm in the drought of year 4.
@@ -245,64 +241,46 @@ test links_met {
   15, 3 * 360 + 359 => [:all_linked]
 }
 
-// A class's wetland, and the challenges that the page would have ticked so far.
-data Lesson { world: World, met: Set<Challenge> = Set() }
-
-fn Lesson.new() -> Lesson { Lesson { world: World.for_class() } }
-
-// Days are counted from 0, so a year's Dry is its days 270 to 359.
-fn Lesson.play_until(edit self, days: Size) {
-  while @world.days < days { play_frame(edit @world, frame_on_fast, edit @met) }
-}
-
-fn Lesson.cut(edit self, ids: [RouteId], bed: water.Height) {
-  for id in ids { @world.work(id, :cut(bed)) }
-}
-
-fn Lesson.low_water_ticks(self) -> List<Challenge> {
-  [Challenge.all_linked, :drought].filter(challenge => @met.has(challenge))
-}
-
 test "links cut on the Ebb's last day count as the year ends, with or without a way to the sea" {
   set_time_limit(120s)
-  var lesson = Lesson()
-  lesson.play_until(269)
-  lesson.cut(links_for_a_dry, 40)
-  expect lesson.world.works.stone_left == 44
+  var world = World.for_class()
+  play_until(edit world, 269)
+  cut_all(edit world, links_for_a_dry, 40)
+  expect world.works.stone_left == 44
 
   is_walled = each(false, true)
-  if is_walled { lesson.world.work(lagoon_mouth, :wall(50)) }
-  lesson.play_until(359)
-  expect lesson.world.waterways.at(:sea).exits.is_empty() == is_walled
-  expect lesson.low_water_ticks() == []
-  lesson.play_until(360)
-  expect lesson.low_water_ticks() == [:all_linked]
+  if is_walled { world.work(lagoon_mouth, :wall(50)) }
+  play_until(edit world, 359)
+  expect world.waterways.at(:sea).exits.is_empty() == is_walled
+  expect whole_drys(world) == []
+  play_until(edit world, 360)
+  expect whole_drys(world) == [:all_linked]
 }
 
 test "links cut on the Dry's second day, or its last, only count for the year after" {
   set_time_limit(120s)
-  var lesson = Lesson()
-  lesson.play_until(each(271, 359))
-  lesson.cut(links_for_a_dry, 40)
-  lesson.play_until(719)
-  expect lesson.low_water_ticks() == []
-  lesson.play_until(720)
-  expect lesson.low_water_ticks() == [:all_linked]
+  var world = World.for_class()
+  play_until(edit world, each(271, 359))
+  cut_all(edit world, links_for_a_dry, 40)
+  play_until(edit world, 719)
+  expect whole_drys(world) == []
+  play_until(edit world, 720)
+  expect whole_drys(world) == [:all_linked]
 }
 
 test "a wall that cuts a pond off for a day spoils the Dry, and one within a pause doesn't" {
   set_time_limit(120s)
-  var lesson = Lesson()
-  lesson.cut(links_for_a_dry, 40)
-  lesson.play_until(280)
-  lesson.world.work(moon_link, :wall(120))
+  var world = World.for_class()
+  cut_all(edit world, links_for_a_dry, 40)
+  play_until(edit world, 280)
+  world.work(moon_link, :wall(120))
 
   // The page's frames go on while it's paused, and take none of the world's time.
   is_paused = each(false, true)
-  if is_paused { play_frame(edit lesson.world, 0, edit lesson.met) } else { lesson.play_until(281) }
-  lesson.world.work(moon_link, :remove(:wall))
-  lesson.play_until(360)
-  expect lesson.low_water_ticks() == if is_paused { [:all_linked] } else { [] }
+  if is_paused { play_frame(edit world, 0) } else { play_until(edit world, 281) }
+  world.work(moon_link, :remove(:wall))
+  play_until(edit world, 360)
+  expect whole_drys(world) == if is_paused { [:all_linked] } else { [] }
 }
 
 test "a drought's links count if they're cut on the Ebb's last day, and not on the year's" {
@@ -317,21 +295,21 @@ test "a drought's links count if they're cut on the Ebb's last day, and not on t
   ]
 
   day = each(269, 359)
-  var lesson = Lesson()
-  lesson.play_until(3 * 360 + day)
-  lesson.cut(deep_links, 10)
-  expect lesson.world.works.stone_left == 34
-  lesson.play_until(4 * 360)
-  expect lesson.low_water_ticks() == if day == 269 { [:all_linked, :drought] } else { [] }
+  var world = World.for_class()
+  play_until(edit world, 3 * 360 + day)
+  cut_all(edit world, deep_links, 10)
+  expect world.works.stone_left == 34
+  play_until(edit world, 4 * 360)
+  expect whole_drys(world) == if day == 269 { [:all_linked, :drought] } else { [] }
 }
 
 test "a pond may change its exit in the Dry, so long as it always has one" {
   var world = linked_down_to(10)
-  while world.days < 300 { world.advance(frame_on_fast) }
+  play_until(edit world, 300)
   world.work(route_between(:moon, :spring), :cut(40))
   world.advance(1)
   world.work(moon_link, :remove(:channel))
-  while world.days < 360 { world.advance(frame_on_fast) }
+  play_until(edit world, 360)
   expect Challenge.all_linked.is_met(world)
 }
 
@@ -363,7 +341,8 @@ test "whenever a wall comes and goes, a Dry counts just if no pond was cut off a
   var world = linked_down_to(10), rng = random.new(each(0..40)), spoiled_years = Set<Int>()
   for year in 0..12 {
     wall_day = F64(year * 360 + [270, 360, rng.between(200, 360)][rng.below(3)]) - rng.float()
-    (link, top) = (links[rng.below(links.size)], rng.between(2, 20) * 10)
+    (link, top) =
+      (links_for_a_drought[rng.below(links_for_a_drought.size)], rng.between(2, 20) * 10)
     var frames_left = [1, 1, 2, 5, 40][rng.below(5)]
     while frames_left > 0 {
       days_to_wait = wall_day - world.seconds * 3
@@ -396,14 +375,14 @@ test "every challenge can be met with the stone that there is" {
   set_time_limit(120s)
   var world = World.for_class()
   world.work(route_between(:spring, :heron), :remove(:wall))
-  for id in links { world.work(id, :cut(10)) }
-  for id in [0, 1, 4, 6, 14, 19] { world.work(id, :trap(47)) }
+  cut_all(edit world, links_for_a_drought, 10)
+  for id in six_creeks { world.work(id, :trap(47)) }
   world.advance(30)
   world.work(lagoon_mouth, :wall(200))
   world.advance(130)
   expect Challenge.detour.is_met(world)
 
   world.work(lagoon_mouth, :remove(:wall))
-  met = met_in_six_years(edit world)
-  expect Challenge.all.filter(challenge => not met.has(challenge)) == []
+  play_until(edit world, world.days + 6 * 360)
+  expect Challenge.all.filter(challenge => not world.challenges_met.has(challenge)) == []
 }

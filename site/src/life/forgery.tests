@@ -3,7 +3,7 @@
 import bytes { Bytes }
 import shading { vec2 }
 import ../rules/eel { Course, Eel, Passage }
-import ../rules/places { lava_link, moon_link, trapped_creek }
+import ../rules/places { lagoon_mouth, lava_link, moon_link, trapped_creek }
 import ../rules/works { Channel }
 import ./challenges { Challenge }
 import ./lesson { signature }
@@ -140,7 +140,8 @@ fn Forgery.alter(self, edit world: LooseWorld) {
     }
     :trap_off_the_map => stock.traps[24] = LooseTrap { weave: 30, held: [] }
     :weave_too_fine => stock.traps[trapped_creek].weave = 4
-    :eel_in_wrong_trap => stock.traps[trapped_creek].held[0].course = heading_for(:sea, 0, 0.6)
+    :eel_in_wrong_trap =>
+      stock.traps[trapped_creek].held[0].course = heading_for(:sea, lagoon_mouth, 0.6)
     :tag_never_given => stock.swimming[0].tag = stock.entered
     :eel_never_arrived => {
       stock.swimming.push(Eel { ..stock.swimming[0], tag: stock.entered })

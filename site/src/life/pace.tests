@@ -1,7 +1,7 @@
 // The pace and the frame rate have no say in what happens.
 import random { Rng }
 import ../rules/eel { Eel }
-import ../rules/places { lagoon_mouth, moon_link, route_between }
+import ../rules/places { creek_mouths, lagoon_mouth, moon_link, route_between }
 import ./challenges { Challenge }
 import ./world { World, are_alike, on_day, with_more_eels }
 
@@ -45,7 +45,7 @@ test "at any pace and frame rate, a plan gives the same four years, down to each
 test "a year takes two minutes, in frames of any length" {
   frame: F32 = each(0.015625, 0.1875, 1.5)
   var world = on_day(0), seconds: F32 = 0
-  for mouth in [0, 1] { world.work(mouth, :wall(200)) }
+  for mouth in creek_mouths { world.work(mouth, :wall(200)) }
   while world.year_number() < 1 {
     world.advance(frame)
     seconds += frame

@@ -1,8 +1,9 @@
 import ../draw/relief
 import ../rules/eel { Course, Eel }
-import ../rules/places { lava_link, moon_link, routes }
+import ../rules/places { creek_mouths, lava_link, moon_link, routes, six_creeks }
 
 const year_seconds = F32(year_days / days_a_second)
+const every_route: List<RouteId> = List.filled_by(places.route_count, id => id)
 
 // The same wetland, with another yearbook. These two are for judging challenges, and not for
 // playing on, since the yearbook no longer agrees with the stock.
@@ -90,9 +91,9 @@ test "fewer young come in the year after few silver eels got out, and only in th
   set_time_limit(120s)
   var world = World(1)
   world.advance(year_seconds)
-  for mouth in [0, 1] { world.work(mouth, :wall(190)) }
+  for mouth in creek_mouths { world.work(mouth, :wall(190)) }
   world.advance(year_seconds)
-  for mouth in [0, 1] { world.work(mouth, :remove(:wall)) }
+  for mouth in creek_mouths { world.work(mouth, :remove(:wall)) }
   world.advance(year_seconds * 2 + 1)
 
   spawners = world.past_years[1].spawners
@@ -137,8 +138,8 @@ fn fished_with(weave: trap.Weave, creeks: [RouteId]) -> Tally {
 
 test "coarse traps go on feeding the camp, while fine ones everywhere empty the wetland" {
   set_time_limit(120s)
-  careful = fished_with(47, [0, 1, 4, 6, 14, 19])
-  greedy = fished_with(5, [0, 1, 4, 6, 8, 9, 11, 14, 16, 17, 19, 23])
+  careful = fished_with(47, six_creeks)
+  greedy = fished_with(5, every_route.filter(id => routes[id].creek is not none))
   expect careful.young_taken == 0 and careful.spawners >= yearbook.enough_spawners
   expect greedy.young_taken > 0 and greedy.spawners < 30
   expect careful.grams > 4 * greedy.grams
@@ -146,7 +147,7 @@ test "coarse traps go on feeding the camp, while fine ones everywhere empty the 
 
 test "no eel passes a wall that the water never tops" {
   var world = World(1)
-  for id in [0, 1] { world.work(id, :wall(180)) }
+  for id in creek_mouths { world.work(id, :wall(180)) }
   world.advance(year_seconds - 1)
   expect world.stock.gone_to_sea == 0 and world.this_year.arrived == 0
 }
@@ -182,14 +183,14 @@ test "on every day of a year, a trap is set at the lagoon's mouth and Moon Pond'
 test "the trails lead to the sea in the rains and inland in the flood, and begin afresh each year" {
   var world = World(1)
   world.advance(year_seconds - 1)
-  mouth = lagoon_mouth
-  (rains, flood) = (world.traffic.during(:rains)[mouth], world.traffic.during(:flood)[mouth])
+  rains = world.traffic.during(:rains)[lagoon_mouth]
+  flood = world.traffic.during(:flood)[lagoon_mouth]
   expect rains.down > 100 and rains.up == 0 and flood.up > 3 * flood.down
   expect world.traffic.during(:dry)[lava_link] == traffic.Crossings {}
 
   world.advance(1.2)
-  expect world.traffic.during(:rains)[mouth].down == 0
-    and world.traffic.during(:flood)[mouth] == flood
+  expect world.traffic.during(:rains)[lagoon_mouth].down == 0
+    and world.traffic.during(:flood)[lagoon_mouth] == flood
 }
 
 // The eel is setting out along a route, which has been cut as deep as it can be.
@@ -202,7 +203,7 @@ fn with_one_eel(eel: Eel, route: RouteId, toward: Place) -> World {
 }
 
 test "on every route and either way, a trap takes an eel as thick as its gaps, and no thinner one" {
-  route: RouteId = each(0..places.route_count)
+  route = each(every_route)
   toward = each(routes[route].from, routes[route].to)
   length: eel.Length = each(699, 700)
   var world = with_one_eel(Eel { length, full_length: length }, route, toward)
@@ -214,7 +215,7 @@ test "on every route and either way, a trap takes an eel as thick as its gaps, a
 }
 
 test "at every mouth, only a silver eel that goes to sea is counted as a spawner" {
-  mouth: RouteId = each(0..4)
+  mouth = each(every_route.filter(id => routes[id].to == :sea))
   length: eel.Length = each(100, 899, 900)
   var world = with_one_eel(Eel { length, full_length: 900 }, mouth, :sea)
   world.advance(8)
@@ -225,7 +226,7 @@ test "at every mouth, only a silver eel that goes to sea is counted as a spawner
 test "young eels that walls turn back to sea in the flood aren't counted as spawners" {
   var world = World(1)
   while world.days < 120 { world.advance(0.125) }
-  for mouth in [0, 1] { world.work(mouth, :wall(200)) }
+  for mouth in creek_mouths { world.work(mouth, :wall(200)) }
   before = copy world
   world.advance(10)
 

@@ -9,6 +9,9 @@ pub const trapped_creek = route_between(:swamp, :lagoon)
 
 pub const swan_mouth = route_between(:swan, :sea)
 
+// These are the only ways to the sea, until another is cut.
+pub const creek_mouths: List<RouteId> = [lagoon_mouth, swan_mouth]
+
 // Cut to 40 cm, these leave no pond of the starting wetland cut off in an ordinary Dry.
 pub const links_for_a_dry: List<RouteId> = [
   route_between(:reed, :swamp),
