@@ -64,6 +64,12 @@ pub fn run_fast(tab: BrowserTab, time: Duration) {
   tab.click("Pause")
 }
 
+pub fn run_until(tab: BrowserTab, date: Str) {
+  tab.click("Fast")
+  while not tab.is_visible(date) { wait(250ms) }
+  tab.click("Pause")
+}
+
 // Passes this much of the world's time without drawing, which is slow in a test, and then pauses.
 pub fn skip(tab: BrowserTab, time: Duration) {
   tab.set_gpu_drawing(false)
@@ -150,6 +156,10 @@ pub fn is_paused(tab: BrowserTab) -> Bool { tab.attribute("Pause", "aria-pressed
 // The newest comes first.
 pub fn toasts_in(tab: BrowserTab) -> List<Text> {
   tab.texts(css(".toast")).map(toast => toast.replace(" ×", ""))
+}
+
+pub fn is_moon_pond_marked(tab: BrowserTab) -> Bool {
+  tab.texts(css(".marked")).has("Moon Pond is cut off")
 }
 
 pub fn caption(tab: BrowserTab) -> Text { tab.texts(css(".hint")).join("") }

@@ -3,9 +3,9 @@ import test_tabs { BrowserTab, css, wait }
 import ../life/lesson { Lesson, starting_copy }
 import ../life/world { World }
 import ../playing {
-  all_numbers, button_for, choose_file, click_on, has_loads, is_paused, kept_lesson, moon_site,
-  name_field, open_and_accept, open_paused, run_fast, save_copy, tap_on, toasts_in, use,
-  yearbook_cells,
+  all_numbers, button_for, choose_file, click_on, has_loads, is_moon_pond_marked, is_paused,
+  kept_lesson, moon_site, name_field, open_and_accept, open_paused, run_fast, run_until, save_copy,
+  tap_on, toasts_in, use, yearbook_cells,
 }
 import ../rules/places {
   RouteId, lava_link, links_for_a_dry, moon_link, route_between, trapped_creek,
@@ -17,16 +17,6 @@ fn about(tab: BrowserTab, id: RouteId) -> Text {
   tab.click("Channel")
   tab.focus(button_for("Channel", id))
   tab.texts(css(".hint span")).join("")
-}
-
-fn is_moon_pond_marked(tab: BrowserTab) -> Bool {
-  tab.texts(css(".marked")).has("Moon Pond is cut off")
-}
-
-fn run_until(tab: BrowserTab, date: Str) {
-  tab.click("Fast")
-  while not tab.is_visible(date) { wait(250ms) }
-  tab.click("Pause")
 }
 
 test "Undo takes a channel back once, says so, and the mark and the caption follow" {
