@@ -123,7 +123,7 @@ The controls have some rough edges.
 - A double click with Remove is two jobs, and only the second can be undone.
 - Taking a job back with Remove or another job, even within one pause, can change later years' numbers. Use Undo when comparing plans.
 - In the half second after a dialog closes, the caption still says "Click to", though a click does nothing.
-- A message isn't a dialog, so a double click on its Dismiss button can build on the map behind it.
+- A message isn't a dialog, so a click just after dismissing one builds as usual, even if it's half of a double click.
 - A touch screen's larger buttons leave the map less room. On one as small as 568 by 320, two labels overlap, and a third message runs off the bottom.
 
 What's saved can be lost or altered.

@@ -168,6 +168,15 @@ test "a second tap that comes just after a dialog closes leaves the choice for a
   expect has_loads(tab, 65)
 }
 
+test "a message isn't a dialog, so a click builds as soon as one is dismissed" {
+  set_time_limit(2m)
+  tab = open_paused()
+  use(tab, "Trap", moon_link)
+  for button in ["Channel", "Dismiss"] { tab.click(button) }
+  click_on(tab, moon_site)
+  expect has_loads(tab, 65)
+}
+
 test "in any window, every dialog opens with all of its heading in view" {
   set_time_limit(8m)
   sizes = [(320, 600), (360, 640), (568, 320), (667, 375), (932, 430), (768, 1024), (1366, 768)]
