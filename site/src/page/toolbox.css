@@ -1,5 +1,4 @@
 header.build { align-items: center; gap: 8px; }
-.build button { padding-inline: 8px; }
 .build span { margin-inline-start: auto; text-align: end; }
 
 .tools { display: grid; grid-template-columns: repeat(4, 1fr); gap: 5px; }

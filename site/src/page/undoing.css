@@ -1,0 +1,1 @@
+button.small { padding-inline: 8px; }
