@@ -20,10 +20,10 @@ To put it where a class can reach it, make a release. That runs the proofs and t
 Then copy all of site/dist to a web host that serves plain files over https. It has to be at the top of its site, and not in a folder. The page needs no server of its own and no accounts, since each browser keeps its own wetland.
 
 ## A first lesson
-This takes about ten minutes, and every group that follows it gets the same numbers.
+This takes about ten minutes, and every group that follows it gets the same numbers. Pause, Play and Fast are the three buttons with icons in the top bar.
 
-1. Press Pause, at the top. Then choose "Start again" and "Clear the wetland", so that everyone begins at the same moment. It's year 1's Rains, and there are 81 loads of stone.
-2. Choose Fast, and pause when year 3 begins, after about 40 seconds. The Yearbook shows what the wetland gives when it's left alone: 139 kg in year 1, and 248 kg in year 2.
+1. Press Pause. Then choose "Start again" and "Clear the wetland", so that everyone begins at the same moment. It's year 1's Rains, and there are 81 loads of stone.
+2. Press Fast, and pause when year 3 begins, after about 40 seconds. The Yearbook shows what the wetland gives when it's left alone: 139 kg in year 1, and 248 kg in year 2.
 3. Start again. Choose Trap, slide the gaps to 45 mm, and click the creek from Tea-tree Lagoon to the sea. The panel says that eels under 90 cm long slip through.
 4. Moon Pond has an orange ring, because it's cut off. Choose Channel, leave the bed at 40 cm, and click the dotted line from Moon Pond to Heron Pool. The ring goes, and 65 loads are left.
 5. Run on Fast until year 3 again. The challenge "Lead 100 eels into Moon Pond" is ticked on the way, and the Yearbook now has these numbers.
